@@ -1,0 +1,14 @@
+# Notes
+
+## Open questions
+- **What is the container format?** The spec says that it's invented, and doesn't give it, so this project defines one. It has no checksum, because updating one would change bytes outside the patches. If the real images have a checksum, a script has to patch it too.
+- **Where does the backup go?** The spec doesn't say. The technician names it with `--backup`, so that each fix in a series keeps its own backup, and the program can be held to the three files on its command line.
+
+## Rules that must always hold
+1. Nothing is written unless every signature occurs exactly once in the image, counting occurrences that overlap.
+2. Nothing is written if any patch finds other bytes than it expects.
+3. Nothing is written if two patches would touch the same byte.
+4. The patched image has each patch's new bytes, and is the same as the original everywhere else.
+5. The backup is completely written before the image is replaced, so no crash can lose the original.
+6. A backup never overwrites something else, such as an earlier backup.
+7. A script that breaks none of these rules, and leaves the image's header alone, is applied.
