@@ -1,0 +1,16 @@
+// Builds the inputs that several modules' tests use.
+
+// Returns an image with these sections, each given as its name, its address and its contents.
+pub fn image_of(sections: [(Str, u32, [u8])]) -> List<u8> {
+  var image = copy "ICFW".bytes
+  image.put_be16(1)
+  image.put_be16(u16(sections.size))
+  for (name, address, contents) in sections {
+    image.extend(name.pad_end(8, '\0'))
+    image.put_be32(address)
+    image.put_be32(u32(contents.size))
+  }
+
+  for (_, _, contents) in sections { image.extend(contents) }
+  image
+}
