@@ -1,4 +1,5 @@
 // Builds the inputs that several modules' tests use.
+import codec
 
 // Returns an image with these sections, each given as its name, its address and its contents.
 pub fn image_of(sections: [(Str, u32, [u8])]) -> List<u8> {
@@ -13,4 +14,10 @@ pub fn image_of(sections: [(Str, u32, [u8])]) -> List<u8> {
 
   for (_, _, contents) in sections { image.extend(contents) }
   image
+}
+
+// Returns the lines of a script for one patch.
+pub fn patch_text(name: Str, signature: [u8], offset: Int, from: [u8], to: [u8]) -> Text {
+  "patch {name}\nsignature {codec.hex(signature)}\noffset {offset}\n"
+    + "expect {codec.hex(from)}\nreplace {codec.hex(to)}\n"
 }

@@ -1,13 +1,14 @@
-// sigpatch IMAGE
+// sigpatch IMAGE SCRIPT
 import cli
 import io
 import system
 import ./container
+import ./script
 
-// Checks a firmware image.
-data Options { image: cli.File }
+// Checks a firmware image and a patch script.
+data Options { image: cli.File, script: cli.File }
 
-Options is cli.Cli { image as "IMAGE" }
+Options is cli.Cli { image as "IMAGE", script as "SCRIPT" }
 
 // The ways that a run can fail. Each one holds the message for the user.
 type Failure = bad_input(Text)
@@ -15,6 +16,8 @@ type Failure = bad_input(Text)
 fn run(options: Options) fails Failure {
   original = io.read(options.image.path()) catch e { fail :bad_input(e.unquoted()) }
   _ = container.parse(original) catch e { fail :bad_input("{options.image.text()}: {e}") }
+  source = io.read(options.script.path()) catch e { fail :bad_input(e.unquoted()) }
+  _ = script.parse(source) catch e { fail :bad_input("{options.script.text()}: {e}") }
 }
 
 // Prints the message on standard error, with any control characters escaped, and returns the code.
