@@ -12,3 +12,7 @@
 5. The backup is completely written before the image is replaced, so no crash can lose the original.
 6. A backup never overwrites something else, such as an earlier backup.
 7. A script that breaks none of these rules, and leaves the image's header alone, is applied.
+
+## Other rules
+- A signature is searched for in the whole file, so an occurrence in the header, or one that runs from one section into the next, counts too.
+- The report gives the exact number of a signature's occurrences, and the places of the first four.

@@ -3,21 +3,33 @@ import cli
 import io
 import system
 import ./container
+import ./report
 import ./script
+import ./search
 
-// Checks a firmware image and a patch script.
+// Reports where a patch script's signatures are in a firmware image.
 data Options { image: cli.File, script: cli.File }
 
 Options is cli.Cli { image as "IMAGE", script as "SCRIPT" }
 
 // The ways that a run can fail. Each one holds the message for the user.
-type Failure = bad_input(Text)
+type Failure = bad_input(Text) | write_failed(Text)
 
 fn run(options: Options) fails Failure {
   original = io.read(options.image.path()) catch e { fail :bad_input(e.unquoted()) }
-  _ = container.parse(original) catch e { fail :bad_input("{options.image.text()}: {e}") }
+  layout = container.parse(original) catch e { fail :bad_input("{options.image.text()}: {e}") }
   source = io.read(options.script.path()) catch e { fail :bad_input(e.unquoted()) }
-  _ = script.parse(source) catch e { fail :bad_input("{options.script.text()}: {e}") }
+  patches = script.parse(source) catch e { fail :bad_input("{options.script.text()}: {e}") }
+
+  found = search.find_all(original, patches.map(patch => patch.signature[..])) catch _ {
+    fail :bad_input("{options.script.text()}: the signatures are too large to search for")
+  }
+
+  print(report.locations(layout, patches, found))
+}
+
+fn print(text: Str) fails Failure {
+  io.write_stdout(text) catch e { fail :write_failed("the report was lost: {e.unquoted()}") }
 }
 
 // Prints the message on standard error, with any control characters escaped, and returns the code.
@@ -30,6 +42,7 @@ fn main() -> u8 {
   run(options) catch failure {
     return match failure {
       :bad_input(message) => report_error(2, message)
+      :write_failed(message) => report_error(3, message)
     }
   }
 

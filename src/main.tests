@@ -16,7 +16,6 @@ fn bad_input(message: Str) -> CommandResult {
 
 test "an image that's missing or malformed is refused" with scenarios {
   with_tool(() => {
-    expect run_command("fw fix") == CommandResult {}
     expect run_command("lost fix") == bad_input("lost: no such file or folder")
     write_file("fw", original()[..30])
     expect run_command("fw fix") == bad_input("fw: the image is cut short")
@@ -29,5 +28,23 @@ test "a script that's missing or malformed is refused" with scenarios {
     write_file("fix", "patch a\noffset 1\n")
     expect run_command("fw fix")
       == bad_input("fix: line 2: this line should begin with `signature`")
+  })
+}
+
+test "it reports where each signature was found" with scenarios {
+  with_tool(() => {
+    signatures = [("once", "two"), ("absent", "four"), ("twice", " t"), ("zeros", "\0\0")]
+    write_file(
+      "fix",
+      signatures.map(((name, text)) => patch_text(name, text, 0, "t", "T")).join(""),
+    )
+    expect run_command("fw fix").stdout.lines() == [
+      "once: signature found at 0x00001c (code, address 0x00008004)",
+      "absent: signature not found",
+      "twice: signature found 2 times, at 0x00001b (code, address 0x00008003), "
+        + "0x00001f (code, address 0x00008007)",
+      "zeros: signature found 8 times, at 0x00000c (header), 0x00000d (header), "
+        + "0x00000e (header), 0x00000f (header) and 4 more",
+    ]
   })
 }

@@ -1,0 +1,61 @@
+import random
+
+// The slow and obvious search.
+fn plain_search(image: [u8], signature: [u8]) -> Occurrences {
+  var offsets = List<Size>()
+  for start in 0..image.size {
+    if image[start..].starts_with(signature) { offsets.push(start) }
+  }
+
+  Occurrences { count: offsets.size, first_offsets: offsets.first_items(4) }
+}
+
+fn found(image: Str, signatures: [Str]) -> List<(Size, List<Size>)> {
+  find_all(image, signatures.map(text => text.bytes)).map(it => (it.count, it.first_offsets))
+}
+
+test "a signature is found at either end of the image, and nowhere else" {
+  expect found("abc", ["a", "c", "abc", "abcd", "A"])
+    == [(1, [0]), (1, [2]), (1, [0]), (0, []), (0, [])]
+  expect found("", ["a"]) == [(0, [])]
+}
+
+test "occurrences that overlap each other all count" {
+  expect found("ababa", ["aba"]) == [(2, [0, 2])]
+  expect found("aaaaaaa", ["aa"]) == [(6, [0, 1, 2, 3])]
+}
+
+test "one signature doesn't hide another that's inside it, or the same" {
+  expect found("xabcx", ["abc", "b", "bc", "ab", "abc"])
+    == [(1, [1]), (1, [2]), (1, [2]), (1, [1]), (1, [1])]
+}
+
+// With only three byte values, signatures often repeat and overlap.
+table Symbol | byte: u8 {
+  zero       | 0
+  letter     | 'a'
+  erased     | 0xff
+}
+
+type Symbols = List<Symbol> where it.size > 0
+
+test "matches a plain search" (symbols: List<Symbol>, wanted: List<Symbols>) {
+  image = symbols.map(symbol => symbol.byte)
+  signatures = wanted.map(signature => signature.map(symbol => symbol.byte))
+  expect find_all(image, signatures.map(signature => signature[..]))
+    == signatures.map(signature => plain_search(image, signature))
+}
+
+// The library picks its method by the number of needles, and generated lists are short.
+test "matches a plain search on a longer image, with few signatures or many" {
+  var rng = random.new(1)
+  byte_values = each(2, 16, 256)
+  image = List.filled_by(3000, _ => u8(rng.below(byte_values)))
+  var signatures = List<[u8]>()
+  for _ in 0..each(1, 3, 20, 300) {
+    start = rng.below(image.size)
+    signatures.push(image[start..].first_items(1 + rng.below(14)))
+  }
+
+  expect find_all(image, signatures) == signatures.map(signature => plain_search(image, signature))
+}
