@@ -16,3 +16,6 @@
 ## Other rules
 - A signature is searched for in the whole file, so an occurrence in the header, or one that runs from one section into the next, counts too.
 - The report gives the exact number of a signature's occurrences, and the places of the first four.
+- Every patch is located and checked in the original image. None sees what another wrote, so their order in the script doesn't matter.
+- A patch may touch any section's contents, even two neighbors' at once, but never the header.
+- Two patches can't share a byte even if they'd write the same value there, or leave it as it is.

@@ -8,14 +8,10 @@ const max_listed = 4
 // Where a signature occurs. `count` has every occurrence, even those that overlap each other, and
 // `first_offsets` has the starts of the first few.
 pub data Occurrences { count: Size = 0, first_offsets: List<Size> = [] }
+  where count == 0 or first_offsets.size > 0
 
 // The search's tables would need more than 4 GB, which takes megabytes of signatures.
 pub data TooManySignatures {}
-
-// Returns the signature's offset if it occurs exactly once.
-pub fn Occurrences.only(self) -> Size? {
-  if @count == 1 { @first_offsets.first() } else { none }
-}
 
 // Returns the occurrences of each signature, in the order that they were given.
 pub fn find_all(image: [u8], signatures: [[u8]]) -> List<Occurrences> fails TooManySignatures {
