@@ -3,17 +3,18 @@ import cli
 import io
 import system
 import ./container
+import ./patcher
 import ./report
 import ./script
 import ./search
 
-// Reports where a patch script's signatures are in a firmware image.
+// Checks whether a patch script applies to a firmware image.
 data Options { image: cli.File, script: cli.File }
 
 Options is cli.Cli { image as "IMAGE", script as "SCRIPT" }
 
-// The ways that a run can fail. Each one holds the message for the user.
-type Failure = bad_input(Text) | write_failed(Text)
+// The ways that a run can fail. Each one holds what the user is told.
+type Failure = refused(reasons: List<Text>) | bad_input(Text) | write_failed(Text)
 
 fn run(options: Options) fails Failure {
   original = io.read(options.image.path()) catch e { fail :bad_input(e.unquoted()) }
@@ -26,6 +27,9 @@ fn run(options: Options) fails Failure {
   }
 
   print(report.locations(layout, patches, found))
+  _ = patcher.apply(original, layout.header_size, patches, found) catch refusal {
+    fail :refused(refusal.problems.map(it => report.explain(it, original, layout, patches)))
+  }
 }
 
 fn print(text: Str) fails Failure {
@@ -41,6 +45,10 @@ fn main() -> u8 {
   options = cli.read<Options>("sigpatch") catch e { return cli.report(e) }
   run(options) catch failure {
     return match failure {
+      :refused(reasons) => {
+        for reason in reasons { io.print_error("sigpatch: {reason}") }
+        report_error(1, "the script doesn't apply, so nothing was written")
+      }
       :bad_input(message) => report_error(2, message)
       :write_failed(message) => report_error(3, message)
     }

@@ -48,3 +48,30 @@ test "it reports where each signature was found" with scenarios {
     ]
   })
 }
+
+test "it says why each patch doesn't apply" with scenarios {
+  with_tool(() => {
+    patches = [
+      patch_text("absent", "four", 0, "f", "F"),
+      patch_text("twice", " t", 1, "t", "T"),
+      patch_text("header", "ICFW", 5, [1], [2]),
+      patch_text("stale", "one", 0, "onE two three", "ONE TWO THREE"),
+      patch_text("fine", "two", 1, "wo", "WO"),
+      patch_text("short", "hree", 2, "ea", "EA"),
+    ]
+    write_file("fix", patches.join(""))
+    outcome = run_command("fw fix")
+    expect outcome.exit_code == 1
+    expect outcome.stderr.lines() == [
+      "sigpatch: absent: its signature isn't in the image",
+      "sigpatch: twice: its signature occurs more than once",
+      "sigpatch: header: it would reach outside the sections",
+      "sigpatch: stale: expected 45 20 74 77 6f 20 74 68 ... "
+        + "at 0x00001a (code, address 0x00008002), but found 65 20 74 77 6f 20 74 68 ...",
+      "sigpatch: short: expected 61 at 0x000024 (code, address 0x0000800c), but found 65",
+      "sigpatch: stale and fine: both would touch the byte at 0x00001d (code, address 0x00008005)",
+      "sigpatch: stale and short: both would touch the byte at 0x000023 (code, address 0x0000800b)",
+      "sigpatch: the script doesn't apply, so nothing was written",
+    ]
+  })
+}

@@ -1,8 +1,11 @@
 // What the technician is told about a script.
 
 import ./container { Layout }
+import ./patcher { Problem }
 import ./script { Patch }
 import ./search { Occurrences }
+
+const max_bytes_shown = 8
 
 // Returns a line for each patch, which says where its signature was found.
 pub fn locations(layout: Layout, patches: [Patch], found: [Occurrences]) -> Text {
@@ -25,4 +28,37 @@ fn location(layout: Layout, occurrences: Occurrences) -> Text {
     _ if unlisted > 0 => "found {occurrences.count} times, at {places} and {unlisted} more"
     else => "found {occurrences.count} times, at {places}"
   }
+}
+
+// Returns a line that says why a patch doesn't apply.
+pub fn explain(problem: Problem, original: [u8], layout: Layout, patches: [Patch]) -> Text {
+  match problem {
+    :no_match(index) => "{patches[index].name}: its signature isn't in the image"
+    :several_matches(index) => "{patches[index].name}: its signature occurs more than once"
+    :outside_sections(index) => "{patches[index].name}: it would reach outside the sections"
+    :unexpected_bytes(span) => {
+      patch = patches[span.patch]
+      actual = original[span.start..span.end]
+      "{patch.name}: {difference(patch.expected, actual, span.start, layout)}"
+    }
+    :overlap(overlap) => {
+      names = "{patches[overlap.earlier.patch].name} and {patches[overlap.later.patch].name}"
+      "{names}: both would touch the byte at {layout.describe(overlap.later.start)}"
+    }
+  }
+}
+
+// A patch can be long, so this shows just a few bytes, from the first that differs.
+fn difference(expected: [u8], actual: [u8], start: Size, layout: Layout) -> Text {
+  require expected.size == actual.size, expected != actual
+
+  var same = 0
+  while expected[same] == actual[same] { same += 1 }
+  place = layout.describe(start + same)
+  "expected {excerpt(expected[same..])} at {place}, but found {excerpt(actual[same..])}"
+}
+
+fn excerpt(bytes: [u8]) -> Text {
+  shown = bytes.first_items(max_bytes_shown).map(byte => byte.hex(2)).join(" ")
+  if bytes.size > max_bytes_shown { "{shown} ..." } else { shown }
 }
