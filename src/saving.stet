@@ -1,0 +1,48 @@
+// Backs up the original image, and then replaces it.
+
+import file_changes { Snapshot }
+import file_details
+import io
+
+pub type NotSaved =
+  | backup_is_image
+  | backup_exists
+  | backup_failed(io.Error)
+  | replace_failed(io.Error)
+
+// Each file is written under a temporary name, synced and then renamed, so neither is ever partial.
+pub fn save(image: Path, backup: Path, original: [u8], patched: [u8]) fails NotSaved {
+  claim before replace_image(_, _, _) { write_backup(backup, original, image) returned _ }
+
+  write_backup(backup, original, image)
+  replace_image(image, original, patched)
+}
+
+fn write_backup(backup: Path, original: [u8], image: Path) fails NotSaved {
+  {
+    // It would pass for a good backup below, and then be patched.
+    if io.is_same_file(backup, image) { fail NotSaved.backup_is_image }
+
+    // An interrupted run may have left this very backup. It's written again, since that run may not
+    // have synced it.
+    existing = file_changes.snapshot(backup)
+    if existing.bytes is some(bytes) and bytes != original { fail NotSaved.backup_exists }
+    existing.replace_if_unchanged(backup, original, mode: backup_mode(image))
+  } catch io.Error(e) {
+    fail :backup_failed(e)
+  }
+}
+
+// A private image gets a private backup. Its owner can always read it, and write it again.
+fn backup_mode(image: Path) -> Int fails io.Error {
+  metadata = file_details.metadata(image, follow: true) else fail io.error(image, :missing)
+  (metadata.mode & 0o666) | 0o600
+}
+
+// This fails if the image has changed since it was read, since the backup wouldn't have that
+// change.
+fn replace_image(image: Path, original: [u8], patched: [u8]) fails NotSaved {
+  Snapshot { bytes: original }.replace_if_unchanged(image, patched) catch e {
+    fail :replace_failed(e)
+  }
+}
