@@ -22,3 +22,4 @@
 - If the backup's name already holds exactly the original, as after an interrupted run, the run goes on. If it holds anything else, or is the image by another name, nothing is written.
 - If the image changes between being read and being replaced, it isn't replaced. The backup that was written by then stays.
 - The image keeps its permissions. A new backup gets the image's, less the umask and execute bits, and its owner can always read and write it.
+- If the report can't be printed, nothing is written.

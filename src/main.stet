@@ -1,17 +1,24 @@
-// sigpatch IMAGE SCRIPT
+// sigpatch IMAGE SCRIPT --backup FILE
 import cli
 import io
 import system
 import ./container
 import ./patcher
 import ./report
+import ./saving
 import ./script
 import ./search
 
-// Checks whether a patch script applies to a firmware image.
-data Options { image: cli.File, script: cli.File }
+// Applies a patch script to a firmware image. Nothing is written unless all of it applies.
+data Options {
+  image: cli.File,
+  script: cli.File,
+  backup: cli.File,  // save the original image here first
+}
 
-Options is cli.Cli { image as "IMAGE", script as "SCRIPT" }
+Options is cli.Cli {
+  image as "IMAGE", script as "SCRIPT", backup as "--backup FILE"
+}
 
 // The ways that a run can fail. Each one holds what the user is told.
 type Failure = refused(reasons: List<Text>) | bad_input(Text) | write_failed(Text)
@@ -26,14 +33,34 @@ fn run(options: Options) fails Failure {
     fail :bad_input("{options.script.text()}: the signatures are too large to search for")
   }
 
-  print(report.locations(layout, patches, found))
-  _ = patcher.apply(original, layout.header_size, patches, found) catch refusal {
+  io.write_stdout(report.locations(layout, patches, found)) catch e {
+    fail :write_failed("the report was lost, so nothing was written: {e.unquoted()}")
+  }
+
+  patched = patcher.apply(original, layout.header_size, patches, found) catch refusal {
     fail :refused(refusal.problems.map(it => report.explain(it, original, layout, patches)))
   }
+
+  saving.save(options.image.path(), options.backup.path(), original, patched) catch e {
+    fail save_failure(e, options.backup.text())
+  }
+
+  // This goes to standard error, so that losing it can't make a finished job look like a failure.
+  applied = patches.size.with_noun("patch", "patches")
+  io.print_error("sigpatch: applied {applied}; the original is in {options.backup.text()}")
 }
 
-fn print(text: Str) fails Failure {
-  io.write_stdout(text) catch e { fail :write_failed("the report was lost: {e.unquoted()}") }
+fn save_failure(failure: saving.NotSaved, backup: Str) -> Failure {
+  match failure {
+    :backup_is_image => :bad_input("{backup}: the backup can't be the image itself")
+    :backup_exists =>
+      :bad_input("{backup}: it exists already, so choose another name for the backup")
+    :backup_failed(e) =>
+      :write_failed("the backup failed, so the image is unchanged: {e.unquoted()}")
+    :replace_failed(e) => {
+      :write_failed("the original is in {backup}, but replacing the image failed: {e.unquoted()}")
+    }
+  }
 }
 
 // Prints the message on standard error, with any control characters escaped, and returns the code.

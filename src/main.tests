@@ -1,5 +1,5 @@
 // These tests run the real main on a simulated machine.
-import server/scenarios { CommandResult, run_command, write_file }
+import server/scenarios { CommandResult, read_file_bytes, run_command, start_command, write_file }
 import ./fixtures { image_of, patch_text }
 
 fn original() -> List<u8> { image_of([("code", 0x8000, "one two three")]) }
@@ -10,23 +10,45 @@ fn with_tool(scene: fn()) {
   scenarios.run(main, autostart: false, files: [("fw", original()), ("fix", fix.bytes)], scene)
 }
 
+fn patched() -> List<u8> { image_of([("code", 0x8000, "0ne two THREE")]) }
+
+fn is_untouched() -> Bool {
+  read_file_bytes("fw") == original() and read_file_bytes("old") is none
+}
+
 fn bad_input(message: Str) -> CommandResult {
   CommandResult { exit_code: 2, stderr: "sigpatch: {message}\n" }
 }
 
+test "a script that applies is reported, backed up and written" with scenarios {
+  with_tool(() => {
+    expect run_command("fw fix --backup old") == CommandResult {
+      stdout: "shout: signature found at 0x00001c (code, address 0x00008004)\n"
+        + "digit: signature found at 0x000019 (code, address 0x00008001)\n",
+      stderr: "sigpatch: applied 2 patches; the original is in old\n",
+    }
+
+    expect read_file_bytes("fw") == patched() and read_file_bytes("old") == original()
+
+    // The expected bytes are gone now, so running it again harms neither file.
+    expect run_command("fw fix --backup old").exit_code == 1
+    expect read_file_bytes("fw") == patched() and read_file_bytes("old") == original()
+  })
+}
+
 test "an image that's missing or malformed is refused" with scenarios {
   with_tool(() => {
-    expect run_command("lost fix") == bad_input("lost: no such file or folder")
+    expect run_command("lost fix --backup old") == bad_input("lost: no such file or folder")
     write_file("fw", original()[..30])
-    expect run_command("fw fix") == bad_input("fw: the image is cut short")
+    expect run_command("fw fix --backup old") == bad_input("fw: the image is cut short")
   })
 }
 
 test "a script that's missing or malformed is refused" with scenarios {
   with_tool(() => {
-    expect run_command("fw lost") == bad_input("lost: no such file or folder")
+    expect run_command("fw lost --backup old") == bad_input("lost: no such file or folder")
     write_file("fix", "patch a\noffset 1\n")
-    expect run_command("fw fix")
+    expect run_command("fw fix --backup old")
       == bad_input("fix: line 2: this line should begin with `signature`")
   })
 }
@@ -38,7 +60,7 @@ test "it reports where each signature was found" with scenarios {
       "fix",
       signatures.map(((name, text)) => patch_text(name, text, 0, "t", "T")).join(""),
     )
-    expect run_command("fw fix").stdout.lines() == [
+    expect run_command("fw fix --backup old").stdout.lines() == [
       "once: signature found at 0x00001c (code, address 0x00008004)",
       "absent: signature not found",
       "twice: signature found 2 times, at 0x00001b (code, address 0x00008003), "
@@ -60,7 +82,7 @@ test "it says why each patch doesn't apply" with scenarios {
       patch_text("short", "hree", 2, "ea", "EA"),
     ]
     write_file("fix", patches.join(""))
-    outcome = run_command("fw fix")
+    outcome = run_command("fw fix --backup old")
     expect outcome.exit_code == 1
     expect outcome.stderr.lines() == [
       "sigpatch: absent: its signature isn't in the image",
@@ -73,5 +95,38 @@ test "it says why each patch doesn't apply" with scenarios {
       "sigpatch: stale and short: both would touch the byte at 0x000023 (code, address 0x0000800b)",
       "sigpatch: the script doesn't apply, so nothing was written",
     ]
+    expect is_untouched()
+  })
+}
+
+test "the backup needs a name that's free" with scenarios {
+  with_tool(() => {
+    expect run_command("fw fix").exit_code == 2
+    expect run_command("fw fix --backup fw").stderr
+      == "sigpatch: fw: the backup can't be the image itself\n"
+    taken = run_command("fw fix --backup fix")
+    expect taken.exit_code == 2
+    expect taken.stderr
+      == "sigpatch: fix: it exists already, so choose another name for the backup\n"
+    expect is_untouched()
+  })
+}
+
+test "a backup that can't be written stops the run" with scenarios {
+  with_tool(() => {
+    outcome = run_command("fw fix --backup lost/old")
+    expect outcome.exit_code == 3
+    expect outcome.stderr
+      == "sigpatch: the backup failed, so the image is unchanged: lost/old: no such file or folder\n"
+    expect is_untouched()
+  })
+}
+
+test "nothing is written if the report can't be" with scenarios {
+  with_tool(() => {
+    process = start_command("fw fix --backup old")
+    process.close_output()
+    expect process.wait_for_exit(1m) == 3
+    expect is_untouched()
   })
 }

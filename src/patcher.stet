@@ -1,7 +1,5 @@
 // Decides whether a whole script applies to an image, and applies it in memory.
 
-must not panic
-
 import ./script { Patch }
 import ./search { Occurrences }
 import ./spans { Overlap, Span }
@@ -21,6 +19,7 @@ pub data Refusal { problems: List<Problem> }
 pub fn apply(original: [u8], header_size: Size, patches: [Patch], found: [Occurrences]) -> List<u8>
     fails Refusal {
   require found.size == patches.size
+  claim never panics
   claim succeeds == applies_cleanly(original, header_size, patches, found)
   claim if succeeds { is_patched(result, original, patches, found) }
 
