@@ -20,6 +20,27 @@ Options is cli.Cli {
   image as "IMAGE", script as "SCRIPT", backup as "--backup FILE"
 }
 
+// Files are only written by `save`, and it's only given what the patcher made of the original.
+claim never uses files except [files.read, saving.save]
+
+claim before saving.save(path, _, original, patched) {
+  (any io.read(from, _) returned contents { from == path and contents == original })
+    and any patcher.apply(image, header_size, patches, found) returned output {
+      image == original
+        and output == patched
+        and (any container.parse(bytes) returned layout {
+          bytes == original and layout.header_size == header_size
+        })
+        and (any script.parse(_) returned parsed { parsed == patches })
+        and any search.find_all(searched, signatures) returned counted {
+          searched == original
+            and counted == found
+            and signatures.size == patches.size
+            and every i in 0..patches.size { signatures[i] == patches[i].signature }
+        }
+    }
+}
+
 // The ways that a run can fail. Each one holds what the user is told.
 type Failure = refused(reasons: List<Text>) | bad_input(Text) | write_failed(Text)
 

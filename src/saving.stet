@@ -12,7 +12,20 @@ pub type NotSaved =
 
 // Each file is written under a temporary name, synced and then renamed, so neither is ever partial.
 pub fn save(image: Path, backup: Path, original: [u8], patched: [u8]) fails NotSaved {
-  claim before replace_image(_, _, _) { write_backup(backup, original, image) returned _ }
+  claim never uses files except [files.read, Snapshot.replace_if_unchanged]
+
+  // Each write is the original going to the backup, or else comes after that write has succeeded.
+  claim before Snapshot.replace_if_unchanged(seen, path, bytes) {
+    is_backup =
+      path == backup and bytes == original and (seen.bytes is none or seen.bytes == original)
+    is_backup
+      or (path == image
+        and bytes == patched
+        and seen.bytes == original
+        and any Snapshot.replace_if_unchanged(_, to, saved) returned _ {
+          to == backup and saved == original
+        })
+  }
 
   write_backup(backup, original, image)
   replace_image(image, original, patched)
