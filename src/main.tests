@@ -1,5 +1,8 @@
 // These tests run the real main on a simulated machine.
-import server/scenarios { CommandResult, read_file_bytes, run_command, start_command, write_file }
+import sim
+import server/scenarios {
+  check_all_or_nothing, CommandResult, read_file_bytes, run_command, start_command, write_file,
+}
 import ./fixtures { image_of, patch_text }
 
 fn original() -> List<u8> { image_of([("code", 0x8000, "one two three")]) }
@@ -128,5 +131,107 @@ test "nothing is written if the report can't be" with scenarios {
     process.close_output()
     expect process.wait_for_exit(1m) == 3
     expect is_untouched()
+  })
+}
+
+test "whatever fails, the image is the old one or the new, and a second run finishes"
+    with scenarios {
+  with_tool(() => {
+    // This script never applies, so it just reports what the image holds.
+    words = ["one", "0ne", "three", "THREE"]
+    write_file("probe", words.map(word => patch_text(word, word, 0, "?", "?")).join(""))
+    check_all_or_nothing("fw fix --backup old", reads: ["fw probe --backup unused"])
+  })
+}
+
+test "when two runs meet, no fix that was reported as applied is lost" with scenarios {
+  run_as_written()  // The shorter tests above are rerun with damaged inputs.
+  with_tool(() => {
+    write_file("other", patch_text("other", "two", 0, "two", "TWO"))
+    operation = each(1..=80)
+    backup = each("old", "old2")
+    (first, second) = sim.pause_at_file_operation(
+      operation,
+      1m,
+      () => run_command("fw fix --backup old"),
+      _ => run_command("fw other --backup {backup}"),
+    )
+
+    if operation == 80 { expect second is none }  // So no operation was left out.
+
+    has_fix = first.exit_code == 0
+    has_other = second?.exit_code == 0
+    expect has_fix or has_other
+    two = if has_other { "TWO" } else { "two" }
+    contents = if has_fix { "0ne {two} THREE" } else { "one {two} three" }
+    expect read_file_bytes("fw") == image_of([("code", 0x8000, contents)])
+    expect read_file_bytes("old") == original() or read_file_bytes(backup) == original()
+  })
+}
+
+// Small numbers, so that generated patches often apply, and often only just fail to.
+type Position = Int where 0 <= it <= 15
+type Length = Int where 1 <= it <= 3
+
+// A patch whose signature and expected bytes are taken from the sample's contents. One value of
+// `luck` spoils the expected bytes.
+data Draft {
+  anchor: Position,
+  signature_size: Length,
+  start: Position,
+  size: Length,
+  luck: Position,
+}
+
+const sample = "aaabcabdefghijklmn"
+
+// Follows the spec a byte at a time. Returns none if nothing should be written.
+fn model(image: [u8], patches: [script.Patch]) -> List<u8>? {
+  var output = copy image, touched = Set<Int>()
+  for patch in patches {
+    var matches = List<Int>()
+    for at in 0..image.size {
+      if image[at..].starts_with(patch.signature) { matches.push(at) }
+    }
+
+    [anchor] = matches else return none
+    for i, byte in patch.expected {
+      at = anchor + patch.offset + i
+      if image.get(at) != byte or touched.has(at) { return none }
+      touched.add(at)
+      output[at] = patch.replacement[i]
+    }
+  }
+
+  output
+}
+
+test "matches a simple model" (first: Draft, second: Draft?, third: Draft?) with scenarios {
+  var patches = List<script.Patch>()
+  for slot in [first, second, third] {
+    draft = slot else continue
+    var expected = copy sample.bytes[draft.start..draft.start + draft.size]
+    if draft.luck == 7 { expected[draft.size - 1] = '?' }
+    patches.push(script.Patch {
+      name: "p{patches.size}",
+      signature: sample.bytes[draft.anchor..draft.anchor + draft.signature_size],
+      offset: draft.start - draft.anchor,
+      replacement: expected.upper_ascii(),
+      expected,
+    })
+  }
+
+  image = image_of([("x", 0, sample[..8]), ("y", 0x100, sample[8..])])
+  texts =
+    patches.map(it => patch_text(it.name, it.signature, it.offset, it.expected, it.replacement))
+  with_tool(() => {
+    write_file("fw", image)
+    write_file("fix", texts.join(""))
+    exit_code = run_command("fw fix --backup old").exit_code
+    if model(image, patches) is some(output) {
+      expect exit_code == 0 and read_file_bytes("fw") == output and read_file_bytes("old") == image
+    } else {
+      expect exit_code == 1 and read_file_bytes("fw") == image and read_file_bytes("old") is none
+    }
   })
 }
