@@ -1,0 +1,66 @@
+#!/usr/bin/env python3
+# Runs the built program, $PROGRAM, on images and scripts far larger than a controller's.
+import os
+import random
+import struct
+import subprocess
+from pathlib import Path
+
+MEGABYTE = 1 << 20
+
+
+def header(sizes):
+    entries = [struct.pack(">8sII", b"s%d" % i, 0, size) for i, size in enumerate(sizes)]
+    return b"ICFW" + struct.pack(">HH", 1, len(sizes)) + b"".join(entries)
+
+
+def patch(name, signature, offset, expected, replacement):
+    return (
+        f"patch {name}\nsignature {signature.hex()}\noffset {offset}\n"
+        f"expect {expected.hex()}\nreplace {replacement.hex()}\n"
+    )
+
+
+def run(image, patches, backup):
+    Path("image").write_bytes(image)
+    Path("script").write_text("".join(patches))
+    command = [os.environ["PROGRAM"], "image", "script", "--backup", backup]
+    return subprocess.run(command, capture_output=True, text=True, timeout=120)
+
+
+def many_patches_in_the_most_sections():
+    rng = random.Random(1)
+    table = header([1024] * 65535)
+    original = table + rng.randbytes(1024 * 65535)
+    wanted = bytearray(original)
+    anchors = rng.sample(range(len(table) + 32, len(original) - 32, 64), 10_000)
+    patches = []
+    for anchor in anchors:
+        start, new = anchor + rng.randrange(-32, 24), rng.randbytes(8)
+        wanted[start : start + 8] = new
+        signature = original[anchor : anchor + 12]
+        patches.append(patch(anchor, signature, start - anchor, original[start : start + 8], new))
+
+    outcome = run(original, patches, "backup")
+    assert outcome.returncode == 0, outcome.stderr[:500]
+    assert [int(line.split()[4], 16) for line in outcome.stdout.splitlines()] == anchors
+    assert Path("image").read_bytes() == wanted
+    assert Path("backup").read_bytes() == original
+
+
+def signatures_that_match_all_through_erased_flash():
+    size = 16 * MEGABYTE
+    original = header([size]) + b"\xff" * size
+    lengths = [1 + i % 16 for i in range(1000)]
+    patches = [patch(i, b"\xff" * n, 0, b"\xff", b"\0") for i, n in enumerate(lengths)]
+
+    outcome = run(original, patches, "unwanted")
+    assert outcome.returncode == 1, outcome.stderr[:500]
+    counts = [int(line.split()[3]) for line in outcome.stdout.splitlines()]
+    assert counts == [size - n + 1 for n in lengths]
+    assert Path("image").read_bytes() == original
+    assert not Path("unwanted").exists()
+
+
+many_patches_in_the_most_sections()
+signatures_that_match_all_through_erased_flash()

@@ -1,0 +1,51 @@
+#!/bin/sh
+# Runs the built program, $PROGRAM, on the README's example. It starts in an empty folder.
+set -eu
+
+examples=$(dirname "$0")/../examples
+
+# Runs a command, saves what it prints in the files out and err, and checks its exit code.
+expect_exit() {
+  expected_code=$1
+  shift
+  code=0
+  "$@" > out 2> err || code=$?
+  if [ "$code" != "$expected_code" ]; then
+    echo "$*: expected exit code $expected_code, but got $code: $(cat err)"
+    exit 1
+  fi
+}
+
+# The image is reached through a link, and the backup is in another folder.
+mkdir images backups
+cp "$examples/controller.img" images/fw.img
+ln -s images/fw.img current
+expect_exit 0 "$PROGRAM" current "$examples/fixes.patch" --backup backups/fw.img
+diff - out <<END
+longer-timeout: signature found at 0x000044 (code, address 0x00008004)
+spelling: signature found at 0x000075 (text, address 0x0000c019)
+END
+test -L current
+cmp "$examples/controller.img" backups/fw.img
+
+# cmp lists each byte that differs by its position from 1, with its two values in octal.
+cmp -l backups/fw.img images/fw.img | awk '{ print $1, $2, $3 }' > changes
+diff - changes <<END
+73 0 1
+74 144 364
+115 117 111
+116 111 117
+END
+
+# The script doesn't apply a second time, and leaves no file behind.
+cp images/fw.img patched
+expect_exit 1 "$PROGRAM" current "$examples/fixes.patch" --backup backups/again.img
+cmp patched images/fw.img
+test "$(ls -A images)" = fw.img
+test "$(ls -A backups)" = fw.img
+
+# A hard link to the image is no backup.
+cp backups/fw.img images/fw.img
+ln images/fw.img alias
+expect_exit 2 "$PROGRAM" current "$examples/fixes.patch" --backup alias
+cmp backups/fw.img images/fw.img
