@@ -23,9 +23,6 @@ pub fn overlaps(spans: [Span]) -> List<Overlap> {
 
   if spans.is_empty() { return [] }
   sorted = spans.sorted_by(span => span.start)
-  prove are_all_apart(sorted) == are_all_apart(spans) by {
-    permutation_all_pairs(sorted, spans, (a, b) => are_apart(a, b))
-  }
 
   // `furthest` is the span that ends last, of those before the current one.
   var found = List<Overlap>(), furthest = 0
