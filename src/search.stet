@@ -1,4 +1,8 @@
-// Finds all of a script's signatures in one pass over the image.
+// Finds where a script's signatures occur in the image.
+//
+// The library has two searches. `find` is proved, but it's slow for a signature that occurs all
+// over the image. `each_end` is quick at that, but it isn't proved. So `find` decides whether a
+// signature occurs once, and `each_end` only counts those that repeat, for the report.
 
 import extra/multi_search
 
@@ -17,23 +21,165 @@ pub data TooManySignatures {}
 pub fn find_all(image: [u8], signatures: [[u8]]) -> List<Occurrences> fails TooManySignatures {
   require signatures.all(signature => not signature.is_empty())
   claim if succeeds { result.size == signatures.size }
+  claim if succeeds { are_right(image, signatures, result) }
 
   // Patches often share a signature, which then needs to be counted only once.
   var needles = List<[u8]>(), needle_of = Map<List<u8>, Size>(), indexes = List<Size>()
-  for signature in signatures {
+  for done, signature in signatures {
+    invariant are_needles(needles)
+    invariant every n in 0..needles.size { needle_of.has(needles[n]) }
+    invariant every key, n in needle_of { n < needles.size and needles[n] == key }
+    invariant indexes.size == done and every i in 0..done {
+      indexes[i] < needles.size and needles[indexes[i]] == signatures[i]
+    }
+
     index = needle_of.get_or_insert(signature, needles.size)
     if index == needles.size { needles.push(signature) }
     indexes.push(index)
   }
 
+  found = find_needles(image, needles)
+  indexes.map(index => found[index])
+}
+
+// If no needle repeats, as in any script that applies, this takes one pass over the image.
+fn find_needles(image: [u8], needles: [[u8]]) -> List<Occurrences> fails TooManySignatures {
+  proved require are_needles(needles)
+  claim if succeeds { are_right(image, needles, result) }
+
+  located = locate(image, needles, stops_at_repeat: true)
+  if located.all(it => it.count <= 1) { return located }
+
+  // The quick count is only believed of a needle that's really at the places that it lists.
+  var found = count_quickly(image, needles), unsettled = List<Size>()
+  for index, needle in needles {
+    invariant every k in 0..unsettled.size {
+      unsettled[k] < index and every j in 0..k { unsettled[j] < unsettled[k] }
+    }
+
+    invariant every n in 0..index { unsettled.has(n) or is_right(image, needles[n], found[n]) }
+
+    if not shows_repeat(image, needle, found[index]) { unsettled.push(index) }
+  }
+
+  settled = locate(image, unsettled.map(index => needles[index]), stops_at_repeat: false)
+  for done, index in unsettled {
+    invariant found.size == needles.size and every n in 0..needles.size {
+      is_right(image, needles[n], found[n]) or any k in done..unsettled.size { unsettled[k] == n }
+    }
+
+    found[index] = settled[done]
+  }
+
+  found
+}
+
+// The proved search. If it stops at a needle's second occurrence, the counts are unfinished.
+fn locate(image: [u8], needles: [[u8]], stops_at_repeat: Bool) -> List<Occurrences>
+    fails TooManySignatures {
+  proved require are_needles(needles)
+  claim if succeeds { result.size == needles.size }
+  claim if succeeds {
+    are_right(image, needles, result) or (stops_at_repeat and result.any(it => it.count > 1))
+  }
+
+  searcher = multi_search.compile(needles, :longest, ignore_case: false)
+    else fail TooManySignatures {}
+  var found = List.filled(needles.size, Occurrences {}), from: Size = 0
+  while searcher.find(image, from) is some(longest) {
+    invariant from <= image.size and found.size == needles.size
+    invariant every n in 0..needles.size { is_right_before(image, needles[n], found[n], from) }
+
+    // Shorter needles may start here too. Cutting off each match's last byte uncovers the next.
+    start = Size(longest.start)
+    var end = longest.end
+    while searcher.find(image[..end], start) is some(hit) and hit.start == start {
+      invariant start <= end <= image.size and found.size == needles.size
+      invariant every n in 0..needles.size {
+        is_done = start + needles[n].size > end
+        is_right_before(image, needles[n], found[n], if is_done { start + 1 } else { start })
+      }
+
+      found[hit.index].add(start)
+      if stops_at_repeat and found[hit.index].count > 1 { return found }
+      end = hit.end - 1
+    }
+
+    from = start + 1
+  }
+
+  found
+}
+
+// Nothing is proved of these counts, so a match that couldn't be in the image is left out.
+fn count_quickly(image: [u8], needles: [[u8]]) -> List<Occurrences> fails TooManySignatures {
+  claim if succeeds { result.size == needles.size }
+
   searcher = multi_search.compile(needles, :overlapping, ignore_case: false)
     else fail TooManySignatures {}
   var found = List.filled(needles.size, Occurrences {})
   searcher.each_end(image, (end, index) => {
-    edit occurrences = found[index]
-    if occurrences.count < max_listed { occurrences.first_offsets.push(end - needles[index].size) }
-    occurrences.count += 1
+    invariant found.size == needles.size
+
+    needle = needles.get(index) else return
+    if needle.size <= end <= image.size and found[index].count < image.size {
+      found[index].add(end - needle.size)
+    }
   })
 
-  indexes.map(index => found[index])
+  found
+}
+
+fn shows_repeat(image: [u8], needle: [u8], occurrences: Occurrences) -> Bool {
+  claim if result { is_right(image, needle, occurrences) }
+
+  offsets = occurrences.first_offsets
+  1 < occurrences.count <= image.size
+    and offsets.size == min(occurrences.count, max_listed)
+    and (every k in 1..offsets.size { offsets[k - 1] < offsets[k] })
+    and offsets.all(at => at < image.size and image[at..].starts_with(needle))
+}
+
+inline fn Occurrences.add(edit self, offset: Size) {
+  if @count < max_listed { @first_offsets.push(offset) }
+  @count += 1
+}
+
+// What a search has to find, in terms of the image's bytes.
+
+pub spec fn are_right(image: [u8], signatures: [[u8]], found: [Occurrences]) -> Bool {
+  found.size == signatures.size
+    and every i in 0..signatures.size { is_right(image, signatures[i], found[i]) }
+}
+
+// The signature is at each place that's listed, and those all differ. Unless there are two or more,
+// it's nowhere else. So a count of 0 or 1 is exact, and a higher one means that it repeats.
+pub spec fn is_right(image: [u8], signature: [u8], occurrences: Occurrences) -> Bool {
+  is_right_before(image, signature, occurrences, image.size)
+}
+
+// The same, of the occurrences that start before `limit`.
+spec fn is_right_before(
+  image: [u8],
+  signature: [u8],
+  occurrences: Occurrences,
+  limit: Int,
+) -> Bool {
+  offsets = occurrences.first_offsets
+  occurrences.count <= limit
+    and offsets.size == min(occurrences.count, max_listed)
+    and (every k in 0..offsets.size {
+      offsets[k] < limit and appears_at(image, signature, offsets[k])
+    })
+    and (every k in 1..offsets.size { offsets[k - 1] < offsets[k] })
+    and (occurrences.count > 1 or every at in 0..limit {
+      if appears_at(image, signature, at) { offsets.size == 1 and offsets[0] == at }
+    })
+}
+
+// The library would only report the first of two equal needles.
+spec fn are_needles(needles: [[u8]]) -> Bool {
+  every n in 0..needles.size {
+    needles[n].size > 0 and every m in 0..n { needles[m] != needles[n] }
+  }
 }

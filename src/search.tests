@@ -59,3 +59,24 @@ test "matches a plain search on a longer image, with few signatures or many" {
 
   expect find_all(image, signatures) == signatures.map(signature => plain_search(image, signature))
 }
+
+// `find_all` takes a repeated signature's count from the quick search, unless that looks wrong.
+test "the proved search can count repeats too" (symbols: List<Symbol>, wanted: List<Symbols>) {
+  image = symbols.map(symbol => symbol.byte)
+  needles = Set.of(wanted.map(needle => needle.map(symbol => symbol.byte))).keys()
+  expect locate(image, needles.map(needle => needle[..]), stops_at_repeat: false)
+    == needles.map(needle => plain_search(image, needle))
+}
+
+test "a quick count is only believed if the image bears it out" {
+  expect shows_repeat("abab", "ab", Occurrences { count: 2, first_offsets: [0, 2] })
+  expect not shows_repeat("abab", "ab", Occurrences { count: 1, first_offsets: [0] })
+  offsets: List<Size> = match each(0..4) {
+    0 => [0]
+    1 => [0, 0]
+    2 => [0, 1]
+    else => [0, 9]
+  }
+
+  expect not shows_repeat("abab", "ab", Occurrences { count: 2, first_offsets: offsets })
+}
