@@ -4,10 +4,14 @@
 // over the image. `each_end` is quick at that, but it isn't proved. So `find` decides whether a
 // signature occurs once, and `each_end` only counts those that repeat, for the report.
 
+import parallel
 import extra/multi_search
 
 // A signature that's in a stretch of padding can occur millions of times.
 const max_listed = 4
+
+// With many more needles than this, `find` can no longer skip ahead, and slows down sharply.
+const batch_size = 2048
 
 // Where a signature occurs. `count` has every occurrence, even those that overlap each other, and
 // `first_offsets` has the starts of the first few.
@@ -38,12 +42,40 @@ pub fn find_all(image: [u8], signatures: [[u8]]) -> List<Occurrences> fails TooM
     indexes.push(index)
   }
 
-  found = find_needles(image, needles)
+  found = find_in_batches(image, needles)
   indexes.map(index => found[index])
 }
 
+fn find_in_batches(image: [u8], needles: [[u8]]) -> List<Occurrences> fails TooManySignatures {
+  proved require are_needles(needles)
+  claim if succeeds { are_right(image, needles, result) }
+
+  batches = parallel.filled_by(needles.size.ceil_div(batch_size), number => {
+    find_batch(image, batch_of(needles, number))
+  })
+
+  prove every number in 0..batches.size {
+    are_right(image, batch_of(needles, number), batches[number])
+  }
+
+  var found = List<Occurrences>()
+  for number, batch in batches {
+    invariant are_right(image, needles.first_items(number * batch_size), found)
+
+    found.extend(batch)
+  }
+
+  found
+}
+
+fn batch_of(needles: [[u8]], number: Size) -> [[u8]] {
+  require number * batch_size < needles.size
+
+  needles[number * batch_size..].first_items(batch_size)
+}
+
 // If no needle repeats, as in any script that applies, this takes one pass over the image.
-fn find_needles(image: [u8], needles: [[u8]]) -> List<Occurrences> fails TooManySignatures {
+fn find_batch(image: [u8], needles: [[u8]]) -> List<Occurrences> fails TooManySignatures {
   proved require are_needles(needles)
   claim if succeeds { are_right(image, needles, result) }
 

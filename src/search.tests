@@ -80,3 +80,20 @@ test "a quick count is only believed if the image bears it out" {
 
   expect not shows_repeat("abab", "ab", Occurrences { count: 2, first_offsets: offsets })
 }
+
+test "signatures keep their order across batches, whichever of those has a repeat" {
+  set_time_limit(120s)
+  count = each(batch_size, batch_size + 1, 2 * batch_size + 1)
+  signatures = List.filled_by(count, number => "<{number}>")
+  repeated = each(0, count - 1)
+  image = "{signatures[count - 2]}{signatures[repeated]}{signatures[repeated]}"
+  size = signatures[count - 2].size
+  var wanted = List.filled(count, Occurrences {})
+  wanted[count - 2] = Occurrences { count: 1, first_offsets: [0] }
+  wanted[repeated] = Occurrences {
+    count: 2,
+    first_offsets: [size, size + signatures[repeated].size],
+  }
+
+  expect find_all(image, signatures.map(signature => signature.bytes)) == wanted
+}
