@@ -19,9 +19,10 @@ pub data Refusal { problems: List<Problem> }
 pub fn apply(original: [u8], header_size: Size, patches: [Patch], found: [Occurrences]) -> List<u8>
     fails Refusal {
   require found.size == patches.size
+  proved require are_occurrences_of(found, original, patches)
   claim never panics
-  claim succeeds == applies_cleanly(original, header_size, patches, found)
-  claim if succeeds { is_patched(result, original, patches, found) }
+  claim succeeds == applies_cleanly(original, header_size, patches)
+  claim if succeeds { is_patched(result, original, patches) }
 
   // The container is still the same size, with the same sections.
   claim if succeeds {
@@ -46,15 +47,16 @@ fn place_all(
   found: [Occurrences],
 ) -> List<Span> fails Refusal {
   require found.size == patches.size
-  claim succeeds == applies_cleanly(original, header_size, patches, found)
-  claim if succeeds { are_spans_of(result, patches, found) }
+  proved require are_occurrences_of(found, original, patches)
+  claim succeeds == applies_cleanly(original, header_size, patches)
+  claim if succeeds { are_spans_of(result, original, patches) }
 
   var places = List<Span>(), problems = List<Problem>()
   for index, patch in patches {
-    invariant problems.is_empty()
-      == every i in 0..index { fits(original, header_size, patches[i], found[i]) }
-    invariant if problems.is_empty() { are_spans_of(places, patches[..index], found[..index]) }
+    invariant problems.is_empty() == every i in 0..index { fits(original, header_size, patches[i]) }
+    invariant if problems.is_empty() { are_spans_of(places, original, patches[..index]) }
 
+    proof count_decides(original, patch.signature, found[index])
     span = place(index, patch, found[index], header_size, original.size) catch problem {
       problems.push(problem)
       continue
@@ -90,71 +92,85 @@ fn place(
   Span { patch: index, start, end: start + size }
 }
 
-// The rules, in the spec's terms.
+// The rules, in the spec's terms. They speak of the image's bytes, and not of what a search found.
 
-spec fn start_of(patch: Patch, occurrences: Occurrences) -> Int {
-  (occurrences.first_offsets.first() else 0) + patch.offset
+// Where the signature first occurs.
+spec fn anchor_of(original: [u8], signature: [u8]) -> Int {
+  range_list(0, original.size).find_where(at => appears_at(original, signature, at)) else 0
 }
 
-spec fn end_of(patch: Patch, occurrences: Occurrences) -> Int {
-  start_of(patch, occurrences) + patch.expected.size
+spec fn occurs_once(original: [u8], signature: [u8]) -> Bool {
+  anchor = anchor_of(original, signature)
+  appears_at(original, signature, anchor) and every at in 0..original.size {
+    if appears_at(original, signature, at) { at == anchor }
+  }
+}
+
+spec fn start_of(original: [u8], patch: Patch) -> Int {
+  anchor_of(original, patch.signature) + patch.offset
+}
+
+spec fn end_of(original: [u8], patch: Patch) -> Int {
+  start_of(original, patch) + patch.expected.size
 }
 
 // The signature occurs once, and the expected bytes are at the offset from it, past the header.
-spec fn fits(original: [u8], header_size: Int, patch: Patch, occurrences: Occurrences) -> Bool {
-  start = start_of(patch, occurrences)
-  end = end_of(patch, occurrences)
-  occurrences.count == 1
+spec fn fits(original: [u8], header_size: Int, patch: Patch) -> Bool {
+  start = start_of(original, patch)
+  end = end_of(original, patch)
+  occurs_once(original, patch.signature)
     and header_size <= start
     and 0 <= start <= end <= original.size
     and original[start..end] == patch.expected
 }
 
 // Each patch fits, and no two would touch the same byte.
-pub spec fn applies_cleanly(
-  original: [u8],
-  header_size: Int,
-  patches: [Patch],
-  found: [Occurrences],
-) -> Bool {
-  found.size == patches.size
-    and (every i in 0..patches.size { fits(original, header_size, patches[i], found[i]) })
+pub spec fn applies_cleanly(original: [u8], header_size: Int, patches: [Patch]) -> Bool {
+  (every i in 0..patches.size { fits(original, header_size, patches[i]) })
     and every j in 0..patches.size {
       every i in 0..j {
-        end_of(patches[i], found[i]) <= start_of(patches[j], found[j])
-          or end_of(patches[j], found[j]) <= start_of(patches[i], found[i])
+        end_of(original, patches[i]) <= start_of(original, patches[j])
+          or end_of(original, patches[j]) <= start_of(original, patches[i])
       }
     }
 }
 
-spec fn touches(patch: Patch, occurrences: Occurrences, at: Int) -> Bool {
-  start_of(patch, occurrences) <= at < end_of(patch, occurrences)
+spec fn touches(original: [u8], patch: Patch, at: Int) -> Bool {
+  start_of(original, patch) <= at < end_of(original, patch)
 }
 
 // Every patch's new bytes are in place, and every byte that no patch touches is as it was.
-pub spec fn is_patched(
-  image: [u8],
-  original: [u8],
-  patches: [Patch],
-  found: [Occurrences],
-) -> Bool {
-  found.size == patches.size
-    and image.size == original.size
+pub spec fn is_patched(image: [u8], original: [u8], patches: [Patch]) -> Bool {
+  image.size == original.size
     and (every i in 0..patches.size {
       every at in 0..image.size {
-        if touches(patches[i], found[i], at) {
-          image[at] == patches[i].replacement[at - start_of(patches[i], found[i])]
+        if touches(original, patches[i], at) {
+          image[at] == patches[i].replacement[at - start_of(original, patches[i])]
         }
       }
     })
     and every at in 0..image.size {
-      image[at] == original[at] or any i in 0..patches.size { touches(patches[i], found[i], at) }
+      image[at] == original[at] or any i in 0..patches.size { touches(original, patches[i], at) }
     }
 }
 
-spec fn are_spans_of(places: [Span], patches: [Patch], found: [Occurrences]) -> Bool {
-  places.size == patches.size == found.size and every i in 0..places.size {
-    places[i].start == start_of(patches[i], found[i])
-      and places[i].end == end_of(patches[i], found[i])
+spec fn are_spans_of(places: [Span], original: [u8], patches: [Patch]) -> Bool {
+  places.size == patches.size and every i in 0..places.size {
+    places[i].start == start_of(original, patches[i])
+      and places[i].end == end_of(original, patches[i])
+  }
+}
+
+spec fn are_occurrences_of(found: [Occurrences], original: [u8], patches: [Patch]) -> Bool {
+  found.size == patches.size
+    and every i in 0..patches.size { search.is_right(original, patches[i].signature, found[i]) }
+}
+
+// This ties what the search found to the rules.
+proof fn count_decides(original: [u8], signature: [u8], occurrences: Occurrences) {
+  require signature.size > 0, search.is_right(original, signature, occurrences)
+  claim (occurrences.count == 1) == occurs_once(original, signature)
+  claim if occurrences.count == 1 {
+    occurrences.first_offsets[0] == anchor_of(original, signature)
   }
 }
