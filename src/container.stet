@@ -43,11 +43,13 @@ pub Malformed is Shown {
   }
 }
 
+// The header is the fixed fields and the whole section table.
+pub spec fn header_size_of(image: [u8]) -> Int {
+  if image.size < 8 { 8 } else { 8 + 16 * big_endian(image[6..8]) }
+}
+
 pub fn parse(image: [u8]) -> Layout fails Malformed {
-  // The header is the fixed fields and the whole section table.
-  claim if succeeds {
-    image.be16(6) is some(count) and result.header_size == 8 + 16 * count <= image.size
-  }
+  claim if succeeds { result.header_size == header_size_of(image) <= image.size }
 
   if not image.starts_with(magic) { fail :not_an_image }
   if image.size < table_start { fail :truncated }

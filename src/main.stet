@@ -20,25 +20,30 @@ Options is cli.Cli {
   image as "IMAGE", script as "SCRIPT", backup as "--backup FILE"
 }
 
-// Files are only written by `save`, and it's only given what the patcher made of the original.
+// Files are only written by `save`.
 claim never uses files except [files.read, saving.save]
 
-claim before saving.save(path, _, original, patched) {
-  (any io.read(from, _) returned contents { from == path and contents == original })
-    and any patcher.apply(image, header_size, patches, found) returned output {
-      image == original
-        and output == patched
-        and (any container.parse(bytes) returned layout {
-          bytes == original and layout.header_size == header_size
-        })
-        and (any script.parse(_) returned parsed { parsed == patches })
-        and any search.find_all(searched, signatures) returned counted {
-          searched == original
-            and counted == found
-            and signatures.size == patches.size
-            and every i in 0..patches.size { signatures[i] == patches[i].signature }
-        }
-    }
+// It's given the image and the backup that the command line names, and only once the script that
+// it names is known to apply to what that image held.
+claim before saving.save(image_path, backup_path, original, patched) {
+  any cli.read<Options>(_, _, _, _, _) returned options {
+    image_path == options.image.path()
+      and backup_path == options.backup.path()
+      and was_image_read(options, original)
+      and any script.parse(source) returned patches {
+        was_read(options.script, source)
+          and patcher.applies_cleanly(original, container.header_size_of(original), patches)
+          and patcher.is_patched(patched, original, patches)
+      }
+  }
+}
+
+spec fn was_read(file: cli.File, contents: [u8]) -> Bool {
+  any io.read(path, _) returned bytes { path == file.path() and bytes == contents }
+}
+
+spec fn was_image_read(options: Options, image: [u8]) -> Bool {
+  was_read(options.image, image) and any container.parse(bytes) returned _ { bytes == image }
 }
 
 // The ways that a run can fail. Each one holds what the user is told.
