@@ -46,6 +46,23 @@ spec fn was_image_read(options: Options, image: [u8]) -> Bool {
   was_read(options.image, image) and any container.parse(bytes) returned _ { bytes == image }
 }
 
+spec fn is_script_unfit(options: Options) -> Bool {
+  any container.parse(image) returned _ {
+    was_read(options.image, image) and any script.parse(source) returned patches {
+      was_read(options.script, source)
+        and not patcher.applies_cleanly(image, container.header_size_of(image), patches)
+    }
+  }
+}
+
+spec fn is_input_bad(options: Options) -> Bool {
+  (any io.read(path, _) failed _ {
+    path == options.image.path() or path == options.script.path()
+  })
+    or (any container.parse(image) failed _ { was_read(options.image, image) })
+    or any script.parse(source) failed _ { was_read(options.script, source) }
+}
+
 // The ways that a run can fail. Each one holds what the user is told.
 type Failure = refused(reasons: List<Text>) | bad_input(Text) | write_failed(Text)
 
@@ -95,6 +112,28 @@ fn report_error(exit_code: u8, message: Str) -> u8 {
 }
 
 fn main() -> u8 {
+  // Each exit code is only given for its own reasons. So a script that applies is saved, unless one
+  // of the reasons for 2 or 3 gets in the way.
+  claim result <= 3 and saving.save.calls.size <= 1
+  claim (result == 0)
+    == (saving.save returned _ or cli.read<Options> failed cli.Error { reason: :help, .. })
+  claim if result == 1 {
+    any cli.read<Options> returned options { is_script_unfit(options) }
+  }
+
+  claim if result == 2 {
+    cli.read<Options> failed _
+      or (any cli.read<Options> returned options { is_input_bad(options) })
+      or search.find_all failed _
+      or saving.save failed (:backup_is_image | :backup_exists)
+  }
+
+  claim if result == 3 {
+    io.write_stdout failed _ or saving.save failed (:backup_failed(_) | :replace_failed(_))
+  }
+
+  claim if result is 1 | 2 { saving.was_nothing_written() }
+
   options = cli.read<Options>("sigpatch") catch e { return cli.report(e) }
   run(options) catch failure {
     return match failure {

@@ -18,13 +18,30 @@ pub fn save(image: Path, backup: Path, original: [u8], patched: [u8]) fails NotS
   claim before Snapshot.replace_if_unchanged(seen, path, bytes) {
     is_backup =
       path == backup and bytes == original and (seen.bytes is none or seen.bytes == original)
-    is_backup
-      or (path == image
-        and bytes == patched
-        and seen.bytes == original
-        and any Snapshot.replace_if_unchanged(_, to, saved) returned _ {
-          to == backup and saved == original
-        })
+    is_image = path == image and bytes == patched and seen.bytes == original
+    io.is_same_file(backup, image) returned false
+      and (is_backup or (is_image and was_written(backup, original)))
+  }
+
+  claim if succeeds {
+    was_written(backup, original) and was_written(image, patched)
+  }
+
+  // It only gives up for the reason that it gives.
+  claim if fails :backup_is_image {
+    io.is_same_file(backup, image) returned true and was_nothing_written()
+  }
+
+  claim if fails :backup_exists {
+    holds_something_else(backup, original) and was_nothing_written()
+  }
+
+  claim if fails :backup_failed(_) {
+    has_disk_failed() and Snapshot.replace_if_unchanged never returned _
+  }
+
+  claim if fails :replace_failed(_) {
+    was_written(backup, original) and Snapshot.replace_if_unchanged(path: image) failed _
   }
 
   write_backup(backup, original, image)
@@ -58,4 +75,25 @@ fn replace_image(image: Path, original: [u8], patched: [u8]) fails NotSaved {
   Snapshot { bytes: original }.replace_if_unchanged(image, patched) catch e {
     fail :replace_failed(e)
   }
+}
+
+pub spec fn was_written(path: Path, contents: [u8]) -> Bool {
+  any Snapshot.replace_if_unchanged(_, to, bytes) returned _ { to == path and bytes == contents }
+}
+
+// Not even a write that failed.
+pub spec fn was_nothing_written() -> Bool { Snapshot.replace_if_unchanged never called }
+
+spec fn holds_something_else(backup: Path, original: [u8]) -> Bool {
+  any file_changes.snapshot(path, _) returned seen {
+    path == backup and seen.bytes is some(bytes) and bytes != original
+  }
+}
+
+spec fn has_disk_failed() -> Bool {
+  io.is_same_file failed _
+    or file_changes.snapshot failed _
+    or file_details.metadata failed _
+    or file_details.metadata returned none
+    or Snapshot.replace_if_unchanged failed _
 }
