@@ -1,4 +1,7 @@
 // sigpatch IMAGE SCRIPT --backup FILE
+
+must not panic
+
 import cli
 import io
 import system

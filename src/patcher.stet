@@ -20,9 +20,9 @@ pub fn apply(original: [u8], header_size: Size, patches: [Patch], found: [Occurr
     fails Refusal {
   require found.size == patches.size
   proved require are_occurrences_of(found, original, patches)
-  claim never panics
   claim succeeds == applies_cleanly(original, header_size, patches)
   claim if succeeds { is_patched(result, original, patches) }
+  claim if fails Refusal { problems } { can_all_be_explained(problems, original, patches) }
 
   // The container is still the same size, with the same sections.
   claim if succeeds {
@@ -50,11 +50,14 @@ fn place_all(
   proved require are_occurrences_of(found, original, patches)
   claim succeeds == applies_cleanly(original, header_size, patches)
   claim if succeeds { are_spans_of(result, original, patches) }
+  claim if fails Refusal { problems } { can_all_be_explained(problems, original, patches) }
 
   var places = List<Span>(), problems = List<Problem>()
   for index, patch in patches {
     invariant problems.is_empty() == every i in 0..index { fits(original, header_size, patches[i]) }
     invariant if problems.is_empty() { are_spans_of(places, original, patches[..index]) }
+    invariant can_all_be_explained(problems, original, patches)
+    invariant every span in places { span.patch < index }
 
     proof count_decides(original, patch.signature, found[index])
     span = place(index, patch, found[index], header_size, original.size) catch problem {
@@ -152,6 +155,23 @@ pub spec fn is_patched(image: [u8], original: [u8], patches: [Patch]) -> Bool {
     and every at in 0..image.size {
       image[at] == original[at] or any i in 0..patches.size { touches(original, patches[i], at) }
     }
+}
+
+// What the report relies on: the problem's patches are in the script, and any bytes that it calls
+// unexpected are in the image, and really differ.
+pub spec fn can_be_explained(problem: Problem, original: [u8], patches: [Patch]) -> Bool {
+  match problem {
+    :no_match(index) | :several_matches(index) | :outside_sections(index) => index < patches.size
+    :unexpected_bytes(span) => span.patch < patches.size
+      and span.end <= original.size
+      and span.end - span.start == patches[span.patch].expected.size
+      and original[span.start..span.end] != patches[span.patch].expected
+    :overlap(overlap) => overlap.earlier.patch < patches.size and overlap.later.patch < patches.size
+  }
+}
+
+spec fn can_all_be_explained(problems: [Problem], original: [u8], patches: [Patch]) -> Bool {
+  every problem in problems { can_be_explained(problem, original, patches) }
 }
 
 spec fn are_spans_of(places: [Span], original: [u8], patches: [Patch]) -> Bool {

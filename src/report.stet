@@ -32,6 +32,8 @@ fn location(layout: Layout, occurrences: Occurrences) -> Text {
 
 // Returns a line that says why a patch doesn't apply.
 pub fn explain(problem: Problem, original: [u8], layout: Layout, patches: [Patch]) -> Text {
+  proved require patcher.can_be_explained(problem, original, patches)
+
   match problem {
     :no_match(index) => "{patches[index].name}: its signature isn't in the image"
     :several_matches(index) => "{patches[index].name}: its signature occurs more than once"
@@ -51,6 +53,7 @@ pub fn explain(problem: Problem, original: [u8], layout: Layout, patches: [Patch
 // A patch can be long, so this shows just a few bytes, from the first that differs.
 fn difference(expected: [u8], actual: [u8], start: Size, layout: Layout) -> Text {
   require expected.size == actual.size, expected != actual
+  proved require start + actual.size <= Size.largest()
 
   var same = 0
   while expected[same] == actual[same] { same += 1 }

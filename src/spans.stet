@@ -16,10 +16,18 @@ pub spec fn are_all_apart(spans: [Span]) -> Bool {
   }
 }
 
+// The two spans are among these, and share the later one's first byte.
+pub spec fn is_among(overlap: Overlap, spans: [Span]) -> Bool {
+  spans.has(overlap.earlier)
+    and spans.has(overlap.later)
+    and overlap.earlier.start <= overlap.later.start < overlap.earlier.end
+}
+
 // Every span that overlaps another is in the result, though not every such pair is, since there
 // could be far too many to read.
 pub fn overlaps(spans: [Span]) -> List<Overlap> {
   claim result.is_empty() == are_all_apart(spans)
+  claim every overlap in result { is_among(overlap, spans) }
 
   if spans.is_empty() { return [] }
   sorted = spans.sorted_by(span => span.start)
@@ -30,6 +38,7 @@ pub fn overlaps(spans: [Span]) -> List<Overlap> {
     invariant 0 <= furthest < index
       and every i in 0..index { sorted[i].end <= sorted[furthest].end }
     invariant found.is_empty() == are_all_apart(sorted[..index])
+    invariant every overlap in found { is_among(overlap, spans) }
 
     span = sorted[index]
     if span.start < sorted[furthest].end {
