@@ -4,6 +4,7 @@ import server/scenarios {
   check_all_or_nothing, CommandResult, read_file_bytes, run_command, start_command, write_file,
 }
 import ./fixtures { image_of, patch_text }
+import ./model
 
 fn original() -> List<u8> { image_of([("code", 0x8000, "one two three")]) }
 
@@ -169,69 +170,91 @@ test "when two runs meet, no fix that was reported as applied is lost" with scen
   })
 }
 
-// Small numbers, so that generated patches often apply, and often only just fail to.
-type Position = Int where 0 <= it <= 15
-type Length = Int where 1 <= it <= 3
-
-// A patch whose signature and expected bytes are taken from the sample's contents. One value of
-// `luck` spoils the expected bytes.
-data Draft {
-  anchor: Position,
-  signature_size: Length,
-  start: Position,
-  size: Length,
-  luck: Position,
-}
-
 const sample = "aaabcabdefghijklmn"
 
-// Follows the spec a byte at a time. Returns none if nothing should be written.
-fn model(image: [u8], patches: [script.Patch]) -> List<u8>? {
-  var output = copy image, touched = Set<Int>()
-  for patch in patches {
-    var matches = List<Int>()
-    for at in 0..image.size {
-      if image[at..].starts_with(patch.signature) { matches.push(at) }
-    }
+// Small numbers, so that generated patches often apply, and often only just fail to. A position
+// counts from the sample's first byte, so a negative one is in the header.
+type Position = Int where -3 <= it <= 17
+type Length = Int where 1 <= it <= 3
+type Split = Int where 0 <= it <= 18
+type Luck = Int where 0 <= it <= 15
 
-    [anchor] = matches else return none
-    for i, byte in patch.expected {
-      at = anchor + patch.offset + i
-      if image.get(at) != byte or touched.has(at) { return none }
-      touched.add(at)
-      output[at] = patch.replacement[i]
-    }
-  }
+// A patch whose signature and expected bytes are taken from the image, as far as it has them. A few
+// values of `luck` spoil one of those, or make the patch long.
+data Draft { anchor: Position, signature_size: Length, start: Position, size: Length, luck: Luck }
 
-  output
+// The sample in two sections, with an empty one between them. Either of the two may be empty too.
+fn sections_of(split: Split) -> List<(Str, u32, [u8])> {
+  [("x", 0, sample.bytes[..split]), ("gap", 0x80, ""), ("y", 0x100, sample.bytes[split..])]
 }
 
-test "matches a simple model" (first: Draft, second: Draft?, third: Draft?) with scenarios {
-  var patches = List<script.Patch>()
-  for slot in [first, second, third] {
-    draft = slot else continue
-    var expected = copy sample.bytes[draft.start..draft.start + draft.size]
-    if draft.luck == 7 { expected[draft.size - 1] = '?' }
-    patches.push(script.Patch {
-      name: "p{patches.size}",
-      signature: sample.bytes[draft.anchor..draft.anchor + draft.signature_size],
-      offset: draft.start - draft.anchor,
-      replacement: expected.upper_ascii(),
-      expected,
-    })
-  }
+fn patch_of(name: Str, draft: Draft, image: [u8]) -> script.Patch {
+  header_size = image.size - sample.size
+  size = if draft.luck is 5 | 6 { draft.size + 7 } else { draft.size }
+  var signature = copy image[header_size + draft.anchor..].first_items(draft.signature_size)
+  var expected = List.filled_by(size, i => image.get(header_size + draft.start + i) else 0)
+  if draft.luck == 6 { expected[0] = '?' }
+  if draft.luck == 7 { expected[size - 1] = '?' }
+  if draft.luck == 8 { signature.push('?') }
+  replacement = expected.map(byte => ~byte)
+  script.Patch { name, signature, offset: draft.start - draft.anchor, expected, replacement }
+}
 
-  image = image_of([("x", 0, sample[..8]), ("y", 0x100, sample[8..])])
+// Compares the exit code, all that's printed and both files.
+fn expect_as_modeled(split: Split, drafts: [Draft]) {
+  image = image_of(sections_of(split))
+  patches = List.filled_by(drafts.size, i => patch_of("p{i}", drafts[i], image))
   texts =
     patches.map(it => patch_text(it.name, it.signature, it.offset, it.expected, it.replacement))
+  write_file("fw", image)
+  write_file("fix", texts.join(""))
+  scenarios.remove_file("old")
+
+  wanted = model.run(sections_of(split), patches)
+  expect run_command("fw fix --backup old") == wanted.printed
+  expect read_file_bytes("fw") == wanted.image
+  if wanted.printed.exit_code == 0 {
+    expect read_file_bytes("old") == image
+  } else {
+    expect read_file_bytes("old") is none
+  }
+}
+
+type Drafts = List<Draft> where 1 <= it.size <= 4
+
+test "matches a simple model" (split: Split, drafts: Drafts) with scenarios {
+  with_tool(() => expect_as_modeled(split, drafts))
+}
+
+// A patch that's found by the only "e" in the image.
+fn draft_at(start: Position, size: Length) -> Draft {
+  Draft { anchor: 8, signature_size: 1, start, size, luck: 0 }
+}
+
+test "matches the model for a patch at each place, from the header to past the end" with scenarios {
+  run_as_written()
+  size = each(1..=3)
   with_tool(() => {
-    write_file("fw", image)
-    write_file("fix", texts.join(""))
-    exit_code = run_command("fw fix --backup old").exit_code
-    if model(image, patches) is some(output) {
-      expect exit_code == 0 and read_file_bytes("fw") == output and read_file_bytes("old") == image
-    } else {
-      expect exit_code == 1 and read_file_bytes("fw") == image and read_file_bytes("old") is none
+    for start in -3..=17 { expect_as_modeled(8, [draft_at(start, size)]) }
+  })
+}
+
+test "matches the model for a signature at each place, from the header to the end" with scenarios {
+  run_as_written()
+  signature_size = each(1..=3)
+  with_tool(() => {
+    for anchor in -3..=17 {
+      expect_as_modeled(8, [Draft { ..draft_at(0, 1), anchor, signature_size }])
+    }
+  })
+}
+
+test "matches the model as one patch slides past another" with scenarios {
+  run_as_written()
+  size = each(1..=3)
+  with_tool(() => {
+    for start in 3..=10 {
+      expect_as_modeled(8, [draft_at(7, 2), draft_at(start, size)])
     }
   })
 }

@@ -1,0 +1,105 @@
+// What a whole run should do, worked out a byte at a time from the spec, the notes and the README.
+// It calls none of the program's code.
+import server/scenarios { CommandResult }
+import ./fixtures { image_of }
+import ./script { Patch }
+
+// `image` is what the image should hold after `sigpatch IMAGE SCRIPT --backup old`.
+pub data Outcome { printed: CommandResult, image: List<u8> }
+
+// The bytes that a patch would touch.
+data Claimed { name: Text, start: Int, end: Int }
+
+pub fn run(sections: [(Str, u32, [u8])], patches: [Patch]) -> Outcome {
+  image = image_of(sections)
+  var output = copy image, stdout = "", reasons = List<Text>(), claimed = List<Claimed>()
+  for patch in patches {
+    var matches = List<Int>()
+    for at in 0..image.size {
+      if image[at..].starts_with(patch.signature) { matches.push(at) }
+    }
+
+    stdout.add("{patch.name}: signature {where_found(sections, matches)}\n")
+    [anchor] = matches else {
+      reason = if matches.is_empty() { "isn't in the image" } else { "occurs more than once" }
+      reasons.push("{patch.name}: its signature {reason}")
+      continue
+    }
+
+    start = anchor + patch.offset
+    offsets = List.filled_by(patch.expected.size, i => start + i)
+    if offsets.any(at => section_at(sections, at) is none) {
+      reasons.push("{patch.name}: it would reach outside the sections")
+      continue
+    }
+
+    if offsets.find_where(at => image[at] != patch.expected[at - start]) is some(i) {
+      actual = offsets[i..].map(at => image[at])
+      reasons.push(
+        "{patch.name}: expected {hex(patch.expected[i..])} at {place(sections, start + i)}, "
+          + "but found {hex(actual)}"
+      )
+    }
+
+    claimed.push(Claimed { name: patch.name, start, end: start + offsets.size })
+    for i, at in offsets { output[at] = patch.replacement[i] }
+  }
+
+  reasons.append(collisions(sections, claimed))
+  if reasons.is_empty() {
+    noun = if patches.size == 1 { "patch" } else { "patches" }
+    stderr = "sigpatch: applied {patches.size} {noun}; the original is in old\n"
+    return Outcome { printed: CommandResult { stdout, stderr }, image: output }
+  }
+
+  reasons.push("the script doesn't apply, so nothing was written")
+  stderr = reasons.map(reason => "sigpatch: {reason}\n").join("")
+  Outcome { printed: CommandResult { exit_code: 1, stdout, stderr }, image }
+}
+
+// A patch that starts inside others is named beside the one of those that reaches furthest.
+fn collisions(sections: [(Str, u32, [u8])], claimed: [Claimed]) -> List<Text> {
+  in_order = claimed.sorted_by(it => it.start)
+  var lines = List<Text>()
+  for i, later in in_order {
+    around = in_order[..i].filter(it => later.start < it.end).sorted_by(it => -it.end)
+    earlier = around.first() else continue
+    at = place(sections, later.start)
+    lines.push("{earlier.name} and {later.name}: both would touch the byte at {at}")
+  }
+
+  lines
+}
+
+fn where_found(sections: [(Str, u32, [u8])], matches: [Int]) -> Text {
+  places = matches.first_items(4).map(at => place(sections, at)).join(", ")
+  match matches.size {
+    0 => "not found"
+    1 => "found at {places}"
+    2..=4 => "found {matches.size} times, at {places}"
+    else => "found {matches.size} times, at {places} and {matches.size - 4} more"
+  }
+}
+
+fn place(sections: [(Str, u32, [u8])], offset: Int) -> Text {
+  "0x{offset.hex(6)} ({section_at(sections, offset) else "header"})"
+}
+
+// Returns none for an offset that's in the header, or outside the file.
+fn section_at(sections: [(Str, u32, [u8])], offset: Int) -> Text? {
+  var at = 8 + 16 * sections.size
+  for (name, address, contents) in sections {
+    for i in 0..contents.size {
+      if at == offset { return "{name}, address 0x{(i + address).hex(8)}" }
+      at += 1
+    }
+  }
+
+  none
+}
+
+fn hex(bytes: [u8]) -> Text {
+  var words = bytes.map(byte => byte.hex(2))
+  if words.size > 8 { words = words[..8] + ["..."] }
+  words.join(" ")
+}
