@@ -3,6 +3,7 @@
 import file_changes { Snapshot }
 import file_details
 import io
+import unix { ProcessControl }
 
 pub type NotSaved =
   | backup_is_image
@@ -57,6 +58,7 @@ fn write_backup(backup: Path, original: [u8], image: Path) fails NotSaved {
     // have synced it.
     existing = file_changes.snapshot(backup)
     if existing.bytes is some(bytes) and bytes != original { fail NotSaved.backup_exists }
+    spare_owner_from_umask()
     existing.replace_if_unchanged(backup, original, mode: backup_mode(image))
   } catch io.Error(e) {
     fail :backup_failed(e)
@@ -67,6 +69,12 @@ fn write_backup(backup: Path, original: [u8], image: Path) fails NotSaved {
 fn backup_mode(image: Path) -> Int fails io.Error {
   metadata = file_details.metadata(image, follow: true) else fail io.error(image, :missing)
   (metadata.mode & 0o666) | 0o600
+}
+
+// A umask such as 0222 would take the owner's bits off the backup. Its other bits stay as they are.
+fn spare_owner_from_umask() {
+  umask = ProcessControl.umask(0o077)  // Setting it is the only way to read it.
+  _ = ProcessControl.umask(umask & 0o077)
 }
 
 // This fails if the image has changed since it was read, since the backup wouldn't have that

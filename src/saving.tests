@@ -1,4 +1,5 @@
-import system { FakeDisk }
+import system { Disks, FakeDisk }
+import unix { FakeProcess }
 
 fn disk_with_image() -> FakeDisk {
   var disk = FakeDisk.new()
@@ -6,7 +7,8 @@ fn disk_with_image() -> FakeDisk {
   disk
 }
 
-with Fs, Disk, FileInfo, FileControl = disk_with_image()
+with Fs, Disk, Disks, FileInfo, FileControl = disk_with_image(),
+  Process, ProcessControl = FakeProcess {}
 
 fn save_new_image() { save("fw", "backup", "old", "new") }
 
@@ -75,9 +77,63 @@ test "an image that has changed since it was read is left alone" {
   expect contents("fw") == "edited"
 }
 
+fn mode_of(name: Path) -> Int? { file_details.metadata(name, follow: true)?.mode }
+
+// Returns the modes of the image and of its backup after a save.
+fn modes_after_save(mode: Int, umask: Int) -> (Int?, Int?) {
+  Fs.ignores_modes = true  // As for root, so that a read-only image can be patched.
+  file_details.chmod("fw", mode)
+  Fs.default_umask = umask
+  save_new_image()
+  (mode_of("fw"), mode_of("backup"))
+}
+
 test "a private image stays private, and so is its backup" {
   file_details.chmod("fw", 0o600)
   save_new_image()
   expect file_details.metadata("fw", follow: true)?.mode == 0o600
   expect file_details.metadata("backup", follow: true)?.mode == 0o600
+}
+
+test "permissions, worked by hand" {
+  (mode, umask, backup) = each(
+    (0o644, 0o022, 0o644),
+    (0o666, 0o022, 0o644),
+    (0o664, 0o002, 0o664),
+    (0o755, 0o000, 0o644),
+    (0o444, 0o022, 0o644),
+    (0o644, 0o077, 0o600),
+  )
+  expect modes_after_save(mode, umask) == (mode, backup)
+}
+
+test "the image keeps any permissions, and its backup gives others no more than it does" {
+  mode = each(0..=0o777)
+  umask = each(0o000, 0o027)
+  (image, some(backup)) = modes_after_save(mode, umask) else panic("there's no backup")
+  expect image == mode
+  expect backup & 0o700 == 0o600
+  expect backup & 0o077 == mode & ~umask & 0o066
+}
+
+test "the backup's owner can read and write it, whatever the umask" {
+  (umask, backup) = each((0o222, 0o644), (0o477, 0o600), (0o777, 0o600))
+  expect modes_after_save(0o644, umask) == (0o644, backup)
+}
+
+test "an image that's reached by a link gives the backup its own permissions, and not the link's" {
+  file_details.chmod("fw", 0o640)
+  file_details.make_symlink("fw", "link")
+  save("link", "backup", "old", "new")
+  expect mode_of("fw") == 0o640 and mode_of("backup") == 0o640
+}
+
+test "an image that may not be written is left as it is" {
+  file_details.chmod("fw", 0o444)
+  expect save_new_image() fails :replace_failed(io.Error { reason: :denied, .. })
+  expect contents("fw") == "old" and mode_of("fw") == 0o444
+}
+
+test "a patched image isn't set-user-ID or set-group-ID" {
+  expect modes_after_save(each(0o4755, 0o2755), 0o022) == (0o755, 0o644)
 }

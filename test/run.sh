@@ -49,3 +49,17 @@ cp backups/fw.img images/fw.img
 ln images/fw.img alias
 expect_exit 2 "$PROGRAM" current "$examples/fixes.patch" --backup alias
 cmp backups/fw.img images/fw.img
+
+# The image keeps its permissions. The backup gets them less the umask and the execute bits, but its
+# owner can always read and write it.
+expect_modes() {
+  rm -f fw backup
+  cp "$examples/controller.img" fw
+  chmod "$1" fw
+  (umask "$2" && "$PROGRAM" fw "$examples/fixes.patch" --backup backup) > out 2> err
+  test "$(ls -l fw | cut -c 2-10) $(ls -l backup | cut -c 2-10)" = "$3"
+}
+
+expect_modes 775 022 "rwxrwxr-x rw-r--r--"
+expect_modes 640 000 "rw-r----- rw-r-----"
+expect_modes 644 277 "rw-r--r-- rw-------"
