@@ -54,6 +54,9 @@ fn write_backup(backup: Path, original: [u8], image: Path) fails NotSaved {
     // It would pass for a good backup below, and then be patched.
     if io.is_same_file(backup, image) { fail NotSaved.backup_is_image }
 
+    // Reading a named pipe would wait forever.
+    if io.stat(backup) is some(stat) and stat.kind is not :file { fail NotSaved.backup_exists }
+
     // An interrupted run may have left this very backup. It's written again, since that run may not
     // have synced it.
     existing = file_changes.snapshot(backup)
@@ -93,13 +96,15 @@ pub spec fn was_written(path: Path, contents: [u8]) -> Bool {
 pub spec fn was_nothing_written() -> Bool { Snapshot.replace_if_unchanged never called }
 
 spec fn holds_something_else(backup: Path, original: [u8]) -> Bool {
-  any file_changes.snapshot(path, _) returned seen {
-    path == backup and seen.bytes is some(bytes) and bytes != original
-  }
+  (any io.stat(path) returned some(stat) { path == backup and stat.kind is not :file })
+    or any file_changes.snapshot(path, _) returned seen {
+      path == backup and seen.bytes is some(bytes) and bytes != original
+    }
 }
 
 spec fn has_disk_failed() -> Bool {
   io.is_same_file failed _
+    or io.stat failed _
     or file_changes.snapshot failed _
     or file_details.metadata failed _
     or file_details.metadata returned none

@@ -58,6 +58,17 @@ test "another file is never overwritten by the backup" {
   expect contents("backup") == other and contents("fw") == "old"
 }
 
+test "a folder or a named pipe takes up the backup's name too" {
+  if each(true, false) {
+    io.make_folders("backup")
+  } else {
+    file_details.make_pipe("backup", 0o600)
+  }
+
+  expect save_new_image() fails :backup_exists
+  expect contents("fw") == "old"
+}
+
 test "the backup from an interrupted run doesn't stop the next" {
   Fs.files["backup"] = copy "old".bytes
   save_new_image()

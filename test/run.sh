@@ -63,3 +63,9 @@ expect_modes() {
 expect_modes 775 022 "rwxrwxr-x rw-r--r--"
 expect_modes 640 000 "rw-r----- rw-r-----"
 expect_modes 644 277 "rw-r--r-- rw-------"
+
+# A named pipe can't be the backup. Reading it to see what it holds would wait forever.
+cp "$examples/controller.img" fw
+mkfifo pipe
+expect_exit 2 "$PROGRAM" fw "$examples/fixes.patch" --backup pipe
+cmp "$examples/controller.img" fw
