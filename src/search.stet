@@ -78,6 +78,7 @@ fn batch_of(needles: [[u8]], number: Size) -> [[u8]] {
 fn find_batch(image: [u8], needles: [[u8]]) -> List<Occurrences> fails TooManySignatures {
   proved require are_needles(needles)
   claim if succeeds { are_right(image, needles, result) }
+  claim if fails { multi_search.compile returned none }
 
   located = locate(image, needles, stops_at_repeat: true)
   if located.all(it => it.count <= 1) { return located }
