@@ -60,12 +60,17 @@ test "matches a plain search on a longer image, with few signatures or many" {
   expect find_all(image, signatures) == signatures.map(signature => plain_search(image, signature))
 }
 
-// `find_all` takes a repeated signature's count from the quick search, unless that looks wrong.
-test "the proved search can count repeats too" (symbols: List<Symbol>, wanted: List<Symbols>) {
+// Where the quick count looks wrong, `find_all` falls back on the proved one, so its answers could
+// hide a fault in either.
+test "each of the two searches counts rightly by itself" (
+  symbols: List<Symbol>,
+  wanted: List<Symbols>,
+) {
   image = symbols.map(symbol => symbol.byte)
   needles = Set.of(wanted.map(needle => needle.map(symbol => symbol.byte))).keys()
-  expect locate(image, needles.map(needle => needle[..]), stops_at_repeat: false)
-    == needles.map(needle => plain_search(image, needle))
+  counted = needles.map(needle => plain_search(image, needle))
+  expect locate(image, needles.map(needle => needle[..]), stops_at_repeat: false) == counted
+  expect count_quickly(image, needles.map(needle => needle[..])) == counted
 }
 
 test "a quick count is only believed if the image bears it out" {

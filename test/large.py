@@ -51,7 +51,8 @@ def many_patches_in_the_most_sections():
 def signatures_that_match_all_through_erased_flash():
     size = 16 * MEGABYTE
     original = header([size]) + b"\xff" * size
-    lengths = [1 + i % 16 for i in range(1000)]
+    # If the proved search had to count the last of these, the run would time out.
+    lengths = [1 + i % 16 for i in range(1000)] + [20_000]
     patches = [patch(i, b"\xff" * n, 0, b"\xff", b"\0") for i, n in enumerate(lengths)]
 
     outcome = run(original, patches, "unwanted")
