@@ -16,7 +16,7 @@ Each place is an offset in the file, followed by its section and the address tha
 
 | Exit code | Meaning |
 |-|-|
-| 0 | The image was patched. |
+| 0 | The backup was written, and the image was patched. |
 | 1 | The script doesn't apply to this image. Nothing was written. |
 | 2 | The command line, the image or the script is invalid or unreadable, or the backup's name is taken. Nothing was written. |
 | 3 | A write failed, or the image changed during the run. The message says whether the backup was made. The image is never left partly patched. |
@@ -48,20 +48,29 @@ Numbers are big-endian. All that comes before the contents is the header, which 
 | 16 for each section | Its name (8 bytes of printable ASCII without spaces, padded with zeros), load address (4) and size (4) |
 | The rest | Each section's contents, in the same order, with nothing left over |
 
-A run holds the image in memory, and takes about four times its size. Patching 64 MB takes about a second with 20 patches, and not much more with 10,000.
+A run holds the image in memory, and takes about four times its size. On four cores, patching 64 MB takes under a second, with 20 patches or with 10,000.
 
 ## What's proved
 
-These take the search's count and position for each signature as given. The search itself is only tested.
+Here the image and the script are what was read from the two files that the command line names, and the patches are what the parser made of that script.
 
-- No file is written unless every signature was found exactly once, every patch finds the bytes that it expects past the header, and no two patches touch the same byte. A script that meets those conditions passes the check.
+- No file is written unless each signature's bytes occur exactly once in the image, counting occurrences that overlap, each patch finds the bytes that it expects past the header, and no two patches touch the same byte.
 - What's saved as the image has each patch's new bytes, and is the same as the original in size and in every other byte.
-- The image is only replaced after saving the original to the backup has succeeded, and nothing else is ever saved.
-- No input can crash the code that reads images and scripts, or that checks and applies patches, short of running out of memory.
+- The original is saved to the file that `--backup` names, and the image is only replaced after that has succeeded. Nothing else is ever saved.
+- The backup is only saved on condition that its file is missing or already holds the original, and isn't the image. The image is only replaced on condition that it still holds the original.
+- A script that applies is saved, unless the command line or the image is invalid, the search gives up, the backup's name is taken, the report can't be printed or a file operation fails.
+- Exit code 0 means that both files were saved, or that `--help` was given. After 1 or 2, no save was even begun. 1 is only given for a script that doesn't apply, and 3 only if the report or a file operation failed.
+- The search rightly says whether each signature occurs never, once or several times, and its bytes are at each place that the search lists. For a signature that repeats, that's done by checking a quick count on every call, and searching again if the check fails.
+- No input can crash any part of the program, short of running out of memory.
+
+The proofs take the claims of Stet's libraries as given. They stop at the call that saves a file, so what that does on the disk is only tested. They don't say that a run ends, or how soon.
 
 ## What's only tested
 
-- The search finds every occurrence, even those that overlap. It's compared with a plain search, and whole runs are compared with a plain model.
-- Scripts and section tables are read as described above, and the report is right.
+- Scripts and section tables are read as described above, and valid ones are accepted. Of the image's format, only the header's size is proved.
+- The search doesn't give up on a script of any ordinary size. It's meant to give up, with exit code 2, only on megabytes of signatures, and no test is that large.
+- A signature that repeats is counted exactly, and the places that are listed are its first four.
+- What's printed is right. Whole runs are compared with a plain model, in the exit code, the report, the reasons for a refusal and both files.
 - The backup is synced to the disk before the new image is begun. After a kill, a power cut or a failing disk, the image is the old one, or else the new one with a whole backup.
-- The backup never overwrites another file or the image, and two runs at once don't undo each other's patches.
+- The conditions on each save hold on the disk, so the backup never overwrites another file or the image, and two runs at once don't undo each other's patches.
+- The image and the backup get the permissions that NOTES.md describes, for all 512 modes.
