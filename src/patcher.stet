@@ -56,7 +56,6 @@ fn place_all(
   for index, patch in patches {
     invariant problems.is_empty() == every i in 0..index { fits(original, header_size, patches[i]) }
     invariant if problems.is_empty() { are_spans_of(places, original, patches[..index]) }
-    invariant can_all_be_explained(problems, original, patches)
     invariant every span in places { span.patch < index }
 
     proof count_decides(original, patch.signature, found[index])

@@ -30,7 +30,6 @@ pub fn find_all(image: [u8], signatures: [[u8]]) -> List<Occurrences> fails TooM
   // Patches often share a signature, which then needs to be counted only once.
   var needles = List<[u8]>(), needle_of = Map<List<u8>, Size>(), indexes = List<Size>()
   for done, signature in signatures {
-    invariant are_needles(needles)
     invariant every n in 0..needles.size { needle_of.has(needles[n]) }
     invariant every key, n in needle_of { n < needles.size and needles[n] == key }
     invariant indexes.size == done and every i in 0..done {

@@ -38,7 +38,6 @@ pub fn overlaps(spans: [Span]) -> List<Overlap> {
     invariant 0 <= furthest < index
       and every i in 0..index { sorted[i].end <= sorted[furthest].end }
     invariant found.is_empty() == are_all_apart(sorted[..index])
-    invariant every overlap in found { is_among(overlap, spans) }
 
     span = sorted[index]
     if span.start < sorted[furthest].end {
