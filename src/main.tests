@@ -57,6 +57,17 @@ test "a script that's missing or malformed is refused" with scenarios {
   })
 }
 
+test "a script that was joined from files with different line endings is applied in full"
+    with scenarios {
+  with_tool(() => {
+    unix = patch_text("shout", "two", 4, "three", "THREE")
+    mac = "# An older fix\n{patch_text("digit", "ne", -1, "o", "0")}".replace("\n", "\r")
+    write_file("fix", unix + mac)
+    expect run_command("fw fix --backup old").exit_code == 0
+    expect read_file_bytes("fw") == patched()
+  })
+}
+
 test "it reports where each signature was found" with scenarios {
   with_tool(() => {
     signatures = [("once", "two"), ("absent", "four"), ("twice", " t"), ("zeros", "\0\0")]
