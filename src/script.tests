@@ -84,3 +84,45 @@ test "any patches can be written out and read back" (parts: List<(Patch, i32)>) 
 
   expect parse(text) == patches
 }
+
+table LineEnd | text: Str {
+  lf          | "\n"
+  cr_lf       | "\r\n"
+  cr          | "\r"
+}
+
+// What may follow one of a script's lines: a comment, the line's end, and a line of comment.
+data Decoration { comment: List<u8>?, end: LineEnd, own_line: List<u8>? }
+
+type Decorations = List<Decoration> where it.size > 0
+
+fn comment_of(bytes: [u8]) -> List<u8> { concat(["#", bytes.filter(c => c is not '\r' | '\n')]) }
+
+// The decorations are used in turn.
+fn decorated(plain: Str, decorations: Decorations) -> List<u8> {
+  var script = List<u8>()
+  for index, line in plain.lines() {
+    decoration = decorations[index % decorations.size]
+    script.extend(line)
+    if decoration.comment is some(bytes) { script.append(comment_of(bytes)) }
+    script.extend(decoration.end.text)
+    if decoration.own_line is some(bytes) {
+      script.append(concat([comment_of(bytes), decoration.end.text]))
+    }
+  }
+
+  script
+}
+
+test "no comment or line ending hides a patch, or moves a line's number" (
+  decorations: Decorations,
+) {
+  names = ["a", "b", "c"]
+  plain = names.map(name => patch_text(name, [0x4e, 0x71, 0x30, 0x3c], 4, [0, 0x64], [1, 0xf4]))
+  script = decorated(plain.join(""), decorations)
+  expect parse(script) == names.map(name => Patch { ..sample_patch(), name })
+
+  comment_lines =
+    List.filled_by(15, i => decorations[i % decorations.size]).count(it => it.own_line is not none)
+  expect parse(concat([script, "stray"])) fails Invalid { line, .. } and line == 16 + comment_lines
+}
