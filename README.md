@@ -23,7 +23,7 @@ Each place is an offset in the file, followed by its section and the address tha
 
 ## Patch scripts
 
-A script has one or more patches, each of five lines in this order. Indentation and blank lines mean nothing, and `#` starts a comment.
+A script has one or more patches, each of five lines in this order. Indentation and blank lines mean nothing, and `#` starts a comment. Lines may end with LF, CR LF or CR, in any mix.
 
     patch longer-timeout
       signature 4e 71 30 3c

@@ -84,7 +84,7 @@ pub fn parse(script: [u8]) -> List<Patch> fails Invalid {
 fn significant_lines(script: [u8]) -> List<Line> {
   body = script.strip_prefix("\u{feff}") else script
   var lines = List<Line>()
-  for index, line in body.split('\n').list() {
+  for index, line in split_lines(body) {
     content = line.cut('#').0.trim()
     if content.is_empty() { continue }
     end = content.find_in(blanks) else content.size
@@ -92,6 +92,11 @@ fn significant_lines(script: [u8]) -> List<Line> {
   }
 
   lines
+}
+
+// A line ends with LF, CR LF or CR. Editors break a line at any of them, so a comment ends there.
+fn split_lines(text: [u8]) -> List<[u8]> {
+  text.split('\n').list().flat_map(part => (part.strip_suffix("\r") else part).split('\r').list())
 }
 
 // Returns the line at this position among one patch's lines, which has to have this keyword.
