@@ -127,6 +127,13 @@ test "the backup needs a name that's free" with scenarios {
   })
 }
 
+test "the backup can't have the name that the new image is first written under" with scenarios {
+  with_tool(() => {
+    expect run_command("fw fix --backup .fw.08985107b541c5aa.saving~").exit_code == 2
+    expect is_untouched()
+  })
+}
+
 test "a backup that can't be written stops the run" with scenarios {
   with_tool(() => {
     outcome = run_command("fw fix --backup lost/old")
