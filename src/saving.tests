@@ -82,6 +82,40 @@ test "the image can't be its own backup, by any name" {
   expect io.read_text("fw") == "old"
 }
 
+// Returns every name that's ever in the folder during a save, by stopping one at each change.
+fn names_during_a_save() -> List<Text> {
+  var names = Set<Text>()
+  for changes in 0..=20 {
+    var disk = disk_with_image()
+    disk.snapshot_at = changes
+    with Fs, Disk, Disks, FileInfo, FileControl = edit disk { save_new_image() }
+    names.extend(disk.at_snapshot().files.keys())
+  }
+
+  names.keys()
+}
+
+test "whichever of a save's own names the backup is given, the original is never lost" {
+  names = names_during_a_save()
+  expect names.size == 4  // The image, the backup and a temporary name for each.
+  name = names[each(0..4)]
+  if each(true, false) { Fs.files[name] = copy "old".bytes }
+  is_by_link = each(true, false)
+  if is_by_link {
+    file_details.make_symlink_below(io.Folder.open_to_edit("."), "link", name)
+  }
+
+  backup = if is_by_link { "link" } else { name }
+
+  // The path is made as a command line's is, since a save follows no link in one made from data.
+  save("fw", system.any_path(backup), "old", "new") catch _ {
+    expect contents("fw") == "old"
+    return
+  }
+
+  expect contents("fw") == "new" and contents(name) == "old"
+}
+
 test "an image that has changed since it was read is left alone" {
   Fs.files["fw"] = copy "edited".bytes
   expect save_new_image() fails :replace_failed(io.Error { reason: :changed, .. })
