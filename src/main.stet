@@ -101,6 +101,9 @@ fn save_failure(failure: saving.NotSaved, backup: Str) -> Failure {
     :backup_is_image => :bad_input("{backup}: the backup can't be the image itself")
     :backup_exists =>
       :bad_input("{backup}: it exists already, so choose another name for the backup")
+    :backup_is_temporary => :bad_input(
+      "{backup}: that name is kept for temporary files, so choose another for the backup"
+    )
     :backup_failed(e) =>
       :write_failed("the backup failed, so the image is unchanged: {e.unquoted()}")
     :replace_failed(e) => {
@@ -128,7 +131,7 @@ fn main() -> u8 {
     cli.read<Options> failed _
       or (any cli.read<Options> returned options { is_input_bad(options) })
       or search.find_all failed _
-      or saving.save failed (:backup_is_image | :backup_exists)
+      or saving.save failed (:backup_is_image | :backup_exists | :backup_is_temporary)
   }
 
   claim if result == 3 {

@@ -2,12 +2,14 @@
 
 import file_changes { Snapshot }
 import file_details
+import file_trees
 import io
 import unix { ProcessControl }
 
 pub type NotSaved =
   | backup_is_image
   | backup_exists
+  | backup_is_temporary
   | backup_failed(io.Error)
   | replace_failed(io.Error)
 
@@ -37,6 +39,12 @@ pub fn save(image: Path, backup: Path, original: [u8], patched: [u8]) fails NotS
     holds_something_else(backup, original) and was_nothing_written()
   }
 
+  claim if fails :backup_is_temporary {
+    was_nothing_written() and any file_details.resolve_link(path) returned target {
+      path == backup and has_temporary_name(target)
+    }
+  }
+
   claim if fails :backup_failed(_) {
     has_disk_failed() and Snapshot.replace_if_unchanged never returned _
   }
@@ -57,6 +65,10 @@ fn write_backup(backup: Path, original: [u8], image: Path) fails NotSaved {
     // Reading a named pipe would wait forever.
     if io.stat(backup) is some(stat) and stat.kind is not :file { fail NotSaved.backup_exists }
 
+    // Saving the image, or any later save, could remove it as the leftover of a killed run.
+    target = file_details.resolve_link(backup)
+    if has_temporary_name(target) { fail NotSaved.backup_is_temporary }
+
     // An interrupted run may have left this very backup. It's written again, since that run may not
     // have synced it.
     existing = file_changes.snapshot(backup)
@@ -66,6 +78,10 @@ fn write_backup(backup: Path, original: [u8], image: Path) fails NotSaved {
   } catch io.Error(e) {
     fail :backup_failed(e)
   }
+}
+
+fn has_temporary_name(file: Path) -> Bool {
+  file.name() is some(name) and file_trees.is_unfinished(name.bytes)
 }
 
 // A private image gets a private backup. Its owner can always read it, and write it again.
@@ -105,6 +121,7 @@ spec fn holds_something_else(backup: Path, original: [u8]) -> Bool {
 spec fn has_disk_failed() -> Bool {
   io.is_same_file failed _
     or io.stat failed _
+    or file_details.resolve_link failed _
     or file_changes.snapshot failed _
     or file_details.metadata failed _
     or file_details.metadata returned none
