@@ -75,6 +75,13 @@ test "the backup from an interrupted run doesn't stop the next" {
   expect contents("backup") == "old" and contents("fw") == "new"
 }
 
+test "nor does a backup of this image that has been made read-only" {
+  Fs.files["backup"] = copy "old".bytes
+  file_details.chmod("backup", 0o444)
+  save_new_image()
+  expect contents("backup") == "old" and contents("fw") == "new"
+}
+
 test "the image can't be its own backup, by any name" {
   file_details.make_symlink("fw", "soft")
   file_details.make_hard_link("fw", "hard")
