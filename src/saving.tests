@@ -82,6 +82,22 @@ test "nor does a backup of this image that has been made read-only" {
   expect contents("backup") == "old" and contents("fw") == "new"
 }
 
+test "any readable copy of the original will do as the backup, and then outlasts a power cut" {
+  // The copy is new, so neither its bytes nor its name have reached the disk.
+  io.make_folders("archive")
+  io.save("archive/fw", "old", durable: false)
+  file_details.make_symlink("archive/fw", "link")
+  mode = each(0o400, 0o444, 0o555, 0o600, 0o644)
+  file_details.chmod("archive/fw", mode)
+  file_details.chmod("archive", each(0o555, 0o755))
+  backup: Path = if each(true, false) { "link" } else { "archive/fw" }
+
+  save("fw", backup, "old", "new")
+  expect mode_of("archive/fw") == mode
+  Disk.restart(each(0..3))
+  expect contents("archive/fw") == "old" and contents("fw") == "new"
+}
+
 test "the image can't be its own backup, by any name" {
   file_details.make_symlink("fw", "soft")
   file_details.make_hard_link("fw", "hard")
