@@ -19,7 +19,7 @@
 - Every patch is located and checked in the original image. None sees what another wrote, so their order in the script doesn't matter.
 - A patch may touch any section's contents, even two neighbors' at once, but never the header.
 - Two patches can't share a byte even if they'd write the same value there, or leave it as it is.
-- If the backup's name already holds exactly the original, as after an interrupted run, the run goes on. If it holds anything else, isn't a regular file, or is the image by another name, nothing is written.
+- If the backup's name already holds exactly the original, as after an interrupted run, the run goes on, even if that file is write-protected. If it holds anything else, isn't a regular file, or is the image by another name, nothing is written.
 - Each file is first written under a hidden name, such as `.fw.08985107b541c5aa.saving~`, which a killed run may leave behind and the next one removes. So the backup can't have such a name, or be a link to one.
 - If the image changes between being read and being replaced, it isn't replaced. The backup that was written by then stays.
 - The image keeps its permissions to read, write and execute. Set-user-ID and set-group-ID are dropped, as when a user edits a file. A new backup gets the image's, less the umask and execute bits, and its owner can always read and write it.

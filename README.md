@@ -12,11 +12,11 @@ Applies byte patches, located by signatures, to an instrument controller's firmw
     spelling: signature found at 0x000075 (text, address 0x0000c019)
     sigpatch: applied 2 patches; the original is in tmp/fw-2.1.img
 
-Each place is an offset in the file, followed by its section and the address that it's loaded at. The backup needs a name that's free. To undo the patches, copy it over the image.
+Each place is an offset in the file, followed by its section and the address that it's loaded at. The backup needs a name that's free, or that holds this very image already. To undo the patches, copy it over the image.
 
 | Exit code | Meaning |
 |-|-|
-| 0 | The backup was written, and the image was patched. |
+| 0 | The backup holds the original, and the image was patched. |
 | 1 | The script doesn't apply to this image. Nothing was written. |
 | 2 | The command line, the image or the script is invalid or unreadable, or the backup's name is taken. Nothing was written. |
 | 3 | A write failed, or the image changed during the run. The message says whether the backup was made. The image is never left partly patched. |
@@ -56,10 +56,10 @@ Here the image and the script are what was read from the two files that the comm
 
 - No file is written unless each signature's bytes occur exactly once in the image, counting occurrences that overlap, each patch finds the bytes that it expects past the header, and no two patches touch the same byte.
 - What's saved as the image has each patch's new bytes, and is the same as the original in size and in every other byte.
-- The original is saved to the file that `--backup` names, and the image is only replaced after that has succeeded. Nothing else is ever saved.
+- The image is only replaced once the original has been saved to the file that `--backup` names, or found there already and synced to the disk. Nothing else is ever saved.
 - The backup is only saved on condition that its file is missing or already holds the original, and isn't the image. The image is only replaced on condition that it still holds the original.
 - A script that applies is saved, unless the command line or the image is invalid, the search gives up, the backup's name is taken, the report can't be printed or a file operation fails.
-- Exit code 0 means that both files were saved, or that `--help` was given. After 1 or 2, no save was even begun. 1 is only given for a script that doesn't apply, and 3 only if the report or a file operation failed.
+- Exit code 0 means that the original was backed up in that way and the image was saved, or that `--help` was given. After 1 or 2, no save was even begun. 1 is only given for a script that doesn't apply, and 3 only if the report or a file operation failed.
 - The search rightly says whether each signature occurs never, once or several times, and its bytes are at each place that the search lists. For a signature that repeats, that's done by checking a quick count on every call, and searching again if the check fails.
 - No input can crash any part of the program, short of running out of memory.
 

@@ -15,19 +15,19 @@ pub type NotSaved =
 
 // Each file is written under a temporary name, synced and then renamed, so neither is ever partial.
 pub fn save(image: Path, backup: Path, original: [u8], patched: [u8]) fails NotSaved {
-  claim never uses files except [files.read, Snapshot.replace_if_unchanged]
+  claim never uses files except [files.read, Snapshot.replace_if_unchanged, io.sync, io.sync_parent]
 
-  // Each write is the original going to the backup, or else comes after that write has succeeded.
+  // Each write is the original going to the backup, or else comes after the backup is on the disk.
   claim before Snapshot.replace_if_unchanged(seen, path, bytes) {
     is_backup =
       path == backup and bytes == original and (seen.bytes is none or seen.bytes == original)
     is_image = path == image and bytes == patched and seen.bytes == original
     io.is_same_file(backup, image) returned false
-      and (is_backup or (is_image and was_written(backup, original)))
+      and (is_backup or (is_image and is_backed_up(backup, original)))
   }
 
   claim if succeeds {
-    was_written(backup, original) and was_written(image, patched)
+    is_backed_up(backup, original) and was_written(image, patched)
   }
 
   // It only gives up for the reason that it gives.
@@ -50,7 +50,7 @@ pub fn save(image: Path, backup: Path, original: [u8], patched: [u8]) fails NotS
   }
 
   claim if fails :replace_failed(_) {
-    was_written(backup, original) and Snapshot.replace_if_unchanged(path: image) failed _
+    is_backed_up(backup, original) and Snapshot.replace_if_unchanged(path: image) failed _
   }
 
   write_backup(backup, original, image)
@@ -74,7 +74,14 @@ fn write_backup(backup: Path, original: [u8], image: Path) fails NotSaved {
     existing = file_changes.snapshot(backup)
     if existing.bytes is some(bytes) and bytes != original { fail NotSaved.backup_exists }
     spare_owner_from_umask()
-    existing.replace_if_unchanged(backup, original, mode: backup_mode(image))
+    mode = backup_mode(image)
+    existing.replace_if_unchanged(backup, original, mode) catch e {
+      if existing.bytes is none or e.reason is not :denied | :read_only { fail e }
+
+      // It's write-protected, but it holds the original, so it only has to reach the disk.
+      io.sync(target)
+      io.sync_parent(target)
+    }
   } catch io.Error(e) {
     fail :backup_failed(e)
   }
@@ -108,6 +115,21 @@ pub spec fn was_written(path: Path, contents: [u8]) -> Bool {
   any Snapshot.replace_if_unchanged(_, to, bytes) returned _ { to == path and bytes == contents }
 }
 
+// The original was written to the backup, or else was found there and synced, along with its name.
+spec fn is_backed_up(backup: Path, original: [u8]) -> Bool {
+  was_written(backup, original) or (was_found(backup, original) and was_synced(backup))
+}
+
+spec fn was_found(backup: Path, original: [u8]) -> Bool {
+  any file_changes.snapshot(path, _) returned seen { path == backup and seen.bytes == original }
+}
+
+spec fn was_synced(backup: Path) -> Bool {
+  any file_details.resolve_link(path) returned target {
+    path == backup and io.sync(target) returned _ and io.sync_parent(target) returned _
+  }
+}
+
 // Not even a write that failed.
 pub spec fn was_nothing_written() -> Bool { Snapshot.replace_if_unchanged never called }
 
@@ -126,4 +148,6 @@ spec fn has_disk_failed() -> Bool {
     or file_details.metadata failed _
     or file_details.metadata returned none
     or Snapshot.replace_if_unchanged failed _
+    or io.sync failed _
+    or io.sync_parent failed _
 }

@@ -98,6 +98,21 @@ test "any readable copy of the original will do as the backup, and then outlasts
   expect contents("archive/fw") == "old" and contents("fw") == "new"
 }
 
+test "if a read-only backup can't be synced, the image is left alone" {
+  Fs.files["backup"] = copy "old".bytes
+  file_details.chmod("backup", 0o444)
+  Fs.syncs_before_failure = each(0, 1)
+  expect save_new_image() fails :backup_failed(_)
+  expect contents("fw") == "old"
+}
+
+test "a new backup that may not be written stops the save" {
+  io.make_folders("archive")
+  file_details.chmod("archive", 0o555)
+  expect save("fw", "archive/fw", "old", "new") fails :backup_failed(_)
+  expect contents("fw") == "old"
+}
+
 test "the image can't be its own backup, by any name" {
   file_details.make_symlink("fw", "soft")
   file_details.make_hard_link("fw", "hard")
