@@ -63,5 +63,20 @@ def signatures_that_match_all_through_erased_flash():
     assert not Path("unwanted").exists()
 
 
+def a_backup_name_that_a_huge_file_has():
+    original = header([3]) + b"abc"
+    size = 1 << 40  # It's one hole, and takes no space.
+    with open("disk", "wb") as disk:
+        disk.truncate(size)
+
+    outcome = run(original, [patch("p", b"abc", 0, b"a", b"A")], "disk")
+    size_after = Path("disk").stat().st_size
+    Path("disk").unlink()
+    assert outcome.returncode == 2, outcome.stderr[:500]
+    assert "it exists already" in outcome.stderr
+    assert size_after == size and Path("image").read_bytes() == original
+
+
 many_patches_in_the_most_sections()
 signatures_that_match_all_through_erased_flash()
+a_backup_name_that_a_huge_file_has()
