@@ -26,6 +26,9 @@ pub fn save(image: Path, backup: Path, original: [u8], patched: [u8]) fails NotS
       and (is_backup or (is_image and is_backed_up(backup, original)))
   }
 
+  // Whatever has the backup's name, no more of it is read than the original's size.
+  claim before io.read(_, max_bytes) { max_bytes <= original.size }
+
   claim if succeeds {
     is_backed_up(backup, original) and was_written(image, patched)
   }
