@@ -74,7 +74,13 @@ fn write_backup(backup: Path, original: [u8], image: Path) fails NotSaved {
 
     // An interrupted run may have left this very backup. It's written again, since that run may not
     // have synced it.
-    existing = file_changes.snapshot(backup)
+    existing = file_changes.snapshot(
+      backup,
+      max_bytes: original.size,
+    ) catch io.Error { reason: :too_large, .. } {
+      fail NotSaved.backup_exists
+    }
+
     if existing.bytes is some(bytes) and bytes != original { fail NotSaved.backup_exists }
     spare_owner_from_umask()
     mode = backup_mode(image)
@@ -138,6 +144,7 @@ pub spec fn was_nothing_written() -> Bool { Snapshot.replace_if_unchanged never 
 
 spec fn holds_something_else(backup: Path, original: [u8]) -> Bool {
   (any io.stat(path) returned some(stat) { path == backup and stat.kind is not :file })
+    or file_changes.snapshot(backup, original.size) failed io.Error { reason: :too_large, .. }
     or any file_changes.snapshot(path, _) returned seen {
       path == backup and seen.bytes is some(bytes) and bytes != original
     }
