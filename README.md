@@ -68,7 +68,7 @@ The proofs take the claims of Stet's libraries as given. They stop at the call t
 ## What's only tested
 
 - Scripts and section tables are read as described above, and valid ones are accepted. Of the image's format, only the header's size is proved.
-- The search doesn't give up on a script of any ordinary size. It's meant to give up, with exit code 2, only on megabytes of signatures, and no test is that large.
+- The search doesn't give up on a script of any ordinary size. It gives up, with exit code 2, on a signature of 5 MB.
 - A signature that repeats is counted exactly, and the places that are listed are its first four.
 - What's printed is right. Whole runs are compared with a plain model, in the exit code, the report, the reasons for a refusal and both files.
 - The backup is synced to the disk before the new image is begun. After a kill, a power cut or a failing disk, the image is the old one, or else the new one with a whole backup.

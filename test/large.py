@@ -63,6 +63,17 @@ def signatures_that_match_all_through_erased_flash():
     assert not Path("unwanted").exists()
 
 
+def a_signature_too_large_to_search_for():
+    contents = random.Random(2).randbytes(5 * MEGABYTE)
+    original = header([len(contents)]) + contents
+
+    outcome = run(original, [patch("p", contents, 0, contents[:1], b"\0")], "unwanted")
+    assert outcome.returncode == 2, outcome.stderr[:500]
+    assert outcome.stderr == "sigpatch: script: the signatures are too large to search for\n"
+    assert Path("image").read_bytes() == original
+    assert not Path("unwanted").exists()
+
+
 def a_backup_name_that_a_huge_file_has():
     original = header([3]) + b"abc"
     size = 1 << 40  # It's one hole, and takes no space.
@@ -79,4 +90,5 @@ def a_backup_name_that_a_huge_file_has():
 
 many_patches_in_the_most_sections()
 signatures_that_match_all_through_erased_flash()
+a_signature_too_large_to_search_for()
 a_backup_name_that_a_huge_file_has()
