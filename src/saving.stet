@@ -74,14 +74,7 @@ fn write_backup(backup: Path, original: [u8], image: Path) fails NotSaved {
 
     // An interrupted run may have left this very backup. It's written again, since that run may not
     // have synced it.
-    existing = file_changes.snapshot(
-      backup,
-      max_bytes: original.size,
-    ) catch io.Error { reason: :too_large, .. } {
-      fail NotSaved.backup_exists
-    }
-
-    if existing.bytes is some(bytes) and bytes != original { fail NotSaved.backup_exists }
+    existing = missing_or_original(backup, original)
     spare_owner_from_umask()
     mode = backup_mode(image)
     existing.replace_if_unchanged(backup, original, mode) catch e {
@@ -94,6 +87,18 @@ fn write_backup(backup: Path, original: [u8], image: Path) fails NotSaved {
   } catch io.Error(e) {
     fail :backup_failed(e)
   }
+}
+
+// Returns what's at the backup's name, or fails if that's anything other than the original.
+fn missing_or_original(backup: Path, original: [u8]) -> Snapshot fails NotSaved | io.Error {
+  existing = file_changes.snapshot(
+    backup, original.size,
+  ) catch io.Error { reason: :too_large, .. } {
+    fail NotSaved.backup_exists
+  }
+
+  if existing.bytes is some(bytes) and bytes != original { fail NotSaved.backup_exists }
+  existing
 }
 
 fn has_temporary_name(file: Path) -> Bool {
@@ -120,7 +125,7 @@ fn replace_image(image: Path, original: [u8], patched: [u8]) fails NotSaved {
   }
 }
 
-pub spec fn was_written(path: Path, contents: [u8]) -> Bool {
+spec fn was_written(path: Path, contents: [u8]) -> Bool {
   any Snapshot.replace_if_unchanged(_, to, bytes) returned _ { to == path and bytes == contents }
 }
 
