@@ -19,7 +19,8 @@ Each place is an offset in the file, followed by its section and the address tha
 | 0 | The backup holds the original, and the image was patched. |
 | 1 | The script doesn't apply to this image. Nothing was written. |
 | 2 | The command line, the image or the script is invalid or unreadable, or the backup's name is taken. Nothing was written. |
-| 3 | A write failed, or the image changed during the run. The message says whether the backup was made. The image is never left partly patched. |
+| 3 | A write failed, or the image changed during the run. The message says whether the backup was made. The image is never left partly patched, but if only the last sync failed, it's wholly patched. |
+| 102 | Memory ran out. |
 
 ## Patch scripts
 
@@ -48,7 +49,7 @@ Numbers are big-endian. All that comes before the contents is the header, which 
 | 16 for each section | Its name (8 bytes of printable ASCII without spaces, padded with zeros), load address (4) and size (4) |
 | The rest | Each section's contents, in the same order, with nothing left over |
 
-A run holds the image in memory, and takes about four times its size. On four cores, patching 64 MB takes under a second, with 20 patches or with 10,000.
+A run holds the image in memory, and takes about four times its size. The search takes up to 1 KB more for each byte of the signatures, so 10,000 of 256 bytes take 2 GB. On four cores, patching 64 MB takes under a second, with 20 short signatures or with 10,000. A refusal can take longer, since every occurrence is counted: a quarter of a second for each different signature that matches all through 64 MB of padding.
 
 ## What's proved
 
@@ -58,19 +59,19 @@ Here the image and the script are what was read from the two files that the comm
 - What's saved as the image has each patch's new bytes, and is the same as the original in size and in every other byte.
 - The image is only replaced once the original has been saved to the file that `--backup` names, or found there already and synced to the disk. Nothing else is ever saved.
 - The backup is only saved on condition that its file is missing or already holds the original, and isn't the image. The image is only replaced on condition that it still holds the original.
-- A script that applies is saved, unless the command line or the image is invalid, the search gives up, the backup's name is taken, the report can't be printed or a file operation fails.
+- A script that applies is saved, unless the command line or the image is invalid, the search gives up, the backup's name is taken or is a temporary file's, the report can't be printed or a file operation fails.
 - Exit code 0 means that the original was backed up in that way and the image was saved, or that `--help` was given. After 1 or 2, no save was even begun. 1 is only given for a script that doesn't apply, and 3 only if the report or a file operation failed.
 - The search rightly says whether each signature occurs never, once or several times, and its bytes are at each place that the search lists. For a signature that repeats, that's done by checking a quick count on every call, and searching again if the check fails.
 - No input can crash any part of the program, short of running out of memory.
 
-The proofs take the claims of Stet's libraries as given. They stop at the call that saves a file, so what that does on the disk is only tested. They don't say that a run ends, or how soon.
+The proofs take the claims of Stet's libraries as given. They stop at the call that saves or syncs a file, so what that does on the disk is only tested, as is that the backup is still there at the end. They don't say that a run ends, or how soon.
 
 ## What's only tested
 
-- Scripts and section tables are read as described above, and valid ones are accepted. Of the image's format, only the header's size is proved.
+- Scripts and section tables are read as described above, valid ones are accepted, and no comment or line ending hides a patch. Of the image's format, only the header's size is proved.
 - The search doesn't give up on a script of any ordinary size. It gives up, with exit code 2, on a signature of 5 MB.
 - A signature that repeats is counted exactly, and the places that are listed are its first four.
 - What's printed is right. Whole runs are compared with a plain model, in the exit code, the report, the reasons for a refusal and both files.
-- The backup is synced to the disk before the new image is begun. After a kill, a power cut or a failing disk, the image is the old one, or else the new one with a whole backup.
+- The backup is synced to the disk before the new image is begun. After a kill, a power cut or a failing disk, the image is the old one, or else the new one with a whole backup. On a disk with no journal, such as a FAT memory stick, a power cut during the rename can lose the image, and then the backup is what's left.
 - The conditions on each save hold on the disk, so the backup never overwrites another file or the image, and two runs at once don't undo each other's patches.
 - The image and the backup get the permissions that NOTES.md describes, for all 512 modes.
