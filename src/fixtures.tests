@@ -1,5 +1,6 @@
 // Builds the inputs that several modules' tests use.
 import codec
+import ./script { Patch }
 
 // Returns an image with these sections, each given as its name, its address and its contents.
 pub fn image_of(sections: [(Str, u32, [u8])]) -> List<u8> {
@@ -20,4 +21,14 @@ pub fn image_of(sections: [(Str, u32, [u8])]) -> List<u8> {
 pub fn patch_text(name: Str, signature: [u8], offset: Int, from: [u8], to: [u8]) -> Text {
   "patch {name}\nsignature {codec.hex(signature)}\noffset {offset}\n"
     + "expect {codec.hex(from)}\nreplace {codec.hex(to)}\n"
+}
+
+pub fn patch(signature: Str, offset: Int, from: Str, to: Str) -> Patch {
+  Patch {
+    name: "p",
+    signature: signature.bytes,
+    offset,
+    expected: from.bytes,
+    replacement: to.bytes,
+  }
 }

@@ -57,6 +57,17 @@ pub fn run(sections: [(Str, u32, [u8])], patches: [Patch]) -> Outcome {
   Outcome { printed: CommandResult { exit_code: 1, stdout, stderr }, image }
 }
 
+pub fn patched_signature(signature: [u8], patches: [Patch]) -> List<u8> {
+  var bytes = copy signature
+  for patch in patches.filter(it => it.signature == signature) {
+    for i, byte in patch.replacement {
+      if patch.offset.checked_add(i) is some(at) and 0 <= at < bytes.size { bytes[at] = byte }
+    }
+  }
+
+  bytes
+}
+
 // A patch that starts inside others is named beside the one of those that reaches furthest.
 fn collisions(sections: [(Str, u32, [u8])], claimed: [Claimed]) -> List<Text> {
   in_order = claimed.sorted_by(it => it.start)

@@ -1,12 +1,4 @@
-fn patch(signature: Str, offset: Int, from: Str, to: Str) -> Patch {
-  Patch {
-    name: "p",
-    signature: signature.bytes,
-    offset,
-    expected: from.bytes,
-    replacement: to.bytes,
-  }
-}
+import ./fixtures { patch }
 
 // The first two bytes stand for the header.
 const image = "HHabcdefcd"
