@@ -75,7 +75,7 @@ fn run(options: Options) fails Failure {
   source = io.read(options.script.path()) catch e { fail :bad_input(e.unquoted()) }
   patches = script.parse(source) catch e { fail :bad_input("{options.script.text()}: {e}") }
 
-  found = search.find_all(original, patches.map(patch => patch.signature[..])) catch _ {
+  found = patcher.find_signatures(original, patches) catch _ {
     fail :bad_input("{options.script.text()}: the signatures are too large to search for")
   }
 

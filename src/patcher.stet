@@ -14,6 +14,14 @@ pub type Problem =
 
 pub data Refusal { problems: List<Problem> }
 
+// Returns the occurrences of each patch's signature.
+pub fn find_signatures(image: [u8], patches: [Patch]) -> List<Occurrences>
+    fails search.TooManySignatures {
+  claim if succeeds { are_occurrences_of(result, image, patches) }
+
+  search.find_all(image, patches.map(patch => patch.signature[..]))
+}
+
 // Returns the patched image, or fails with all that's wrong. `found` has the occurrences of each
 // patch's signature. Every patch is judged against the original, so their order doesn't matter.
 pub fn apply(original: [u8], header_size: Size, patches: [Patch], found: [Occurrences]) -> List<u8>
@@ -180,7 +188,7 @@ spec fn are_spans_of(places: [Span], original: [u8], patches: [Patch]) -> Bool {
   }
 }
 
-spec fn are_occurrences_of(found: [Occurrences], original: [u8], patches: [Patch]) -> Bool {
+pub spec fn are_occurrences_of(found: [Occurrences], original: [u8], patches: [Patch]) -> Bool {
   found.size == patches.size
     and every i in 0..patches.size { search.is_right(original, patches[i].signature, found[i]) }
 }

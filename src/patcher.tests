@@ -4,10 +4,7 @@ import ./fixtures { patch }
 const image = "HHabcdefcd"
 
 fn patched(patches: [Patch]) -> Text {
-  found = search.find_all(image, patches.map(patch => patch.signature[..])) catch _ {
-    panic("these signatures are short")
-  }
-
+  found = find_signatures(image, patches) catch _ { panic("these signatures are short") }
   apply(image, 2, patches, found).utf8_lossy()
 }
 

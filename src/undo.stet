@@ -2,7 +2,37 @@
 
 must not panic
 
+import ./patcher { Problem }
 import ./script { Patch }
+import ./search { Occurrences, TooManySignatures }
+
+pub type Refusal =
+  | not_applied(List<Problem>)  // These are the inverses' problems.
+  | would_not_reapply(restored: List<u8>, problems: List<Problem>)
+  | would_reapply_differently(first_difference: Size)
+
+// Returns the image with each patch's expected bytes put back. `found` has the occurrences of each
+// patched signature.
+pub fn restore(image: [u8], header_size: Size, patches: [Patch], found: [Occurrences]) -> List<u8>
+    fails Refusal | TooManySignatures {
+  require found.size == patches.size
+
+  restored = patcher.apply(image, header_size, inverses(patches), found) catch refusal {
+    fail Refusal.not_applied(refusal.problems)
+  }
+
+  // Putting bytes back can make a signature repeat, vanish or turn up somewhere else.
+  found_again = patcher.find_signatures(restored, patches)
+  reapplied = patcher.apply(restored, header_size, patches, found_again) catch refusal {
+    fail Refusal.would_not_reapply(restored, refusal.problems)
+  }
+
+  for at, byte in image {
+    if reapplied[at] != byte { fail Refusal.would_reapply_differently(at) }
+  }
+
+  restored
+}
 
 // Returns the patches that would put the expected bytes back. Each has the patched signature, since
 // the script may have changed the signature itself.
