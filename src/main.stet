@@ -1,22 +1,24 @@
-// sigpatch IMAGE SCRIPT --backup FILE
+// sigpatch IMAGE SCRIPT [--undo] --backup FILE
 
 must not panic
 
 import cli
 import io
 import system
-import ./container
+import ./container { Layout }
 import ./patcher
-import ./report
+import ./report { Direction }
 import ./saving
-import ./script
-import ./search
+import ./script { Patch }
+import ./search { TooManySignatures }
+import ./undo
 
 // Applies a patch script to a firmware image. Nothing is written unless all of it applies.
 data Options {
   image: cli.File,
   script: cli.File,
-  backup: cli.File,  // save the original image here first
+  backup: cli.File,  // save the image here first, as it is now
+  undo: Bool,        // take the script's patches out again
 }
 
 Options is cli.Cli {
@@ -67,36 +69,58 @@ spec fn is_input_bad(options: Options) -> Bool {
 }
 
 // The ways that a run can fail. Each one holds what the user is told.
-type Failure = refused(reasons: List<Text>) | bad_input(Text) | write_failed(Text)
+type Failure = refused(Direction, reasons: List<Text>) | bad_input(Text) | write_failed(Text)
 
-fn run(options: Options) fails Failure {
-  original = io.read(options.image.path()) catch e { fail :bad_input(e.unquoted()) }
-  layout = container.parse(original) catch e { fail :bad_input("{options.image.text()}: {e}") }
-  source = io.read(options.script.path()) catch e { fail :bad_input(e.unquoted()) }
-  patches = script.parse(source) catch e { fail :bad_input("{options.script.text()}: {e}") }
+fn run(options: Options) fails Failure | TooManySignatures {
+  image = io.read(options.image.path()) catch e { fail Failure.bad_input(e.unquoted()) }
+  layout = container.parse(image) catch e { fail Failure.bad_input("{options.image.text()}: {e}") }
+  source = io.read(options.script.path()) catch e { fail Failure.bad_input(e.unquoted()) }
+  patches = script.parse(source) catch e { fail Failure.bad_input("{options.script.text()}: {e}") }
 
-  found = patcher.find_signatures(original, patches) catch _ {
-    fail :bad_input("{options.script.text()}: the signatures are too large to search for")
+  (direction, changed) = if options.undo {
+    (Direction.undo, undo_script(image, layout, patches))
+  } else {
+    (Direction.apply, apply_script(image, layout, patches))
   }
 
-  io.write_stdout(report.locations(layout, patches, found)) catch e {
-    fail :write_failed("the report was lost, so nothing was written: {e.unquoted()}")
-  }
-
-  patched = patcher.apply(original, layout.header_size, patches, found) catch refusal {
-    fail :refused(refusal.problems.map(it => report.explain(it, original, layout, patches)))
-  }
-
-  saving.save(options.image.path(), options.backup.path(), original, patched) catch e {
-    fail save_failure(e, options.backup.text())
+  backup = options.backup
+  saving.save(options.image.path(), backup.path(), image, changed) catch e {
+    fail save_failure(e, direction, backup.text())
   }
 
   // This goes to standard error, so that losing it can't make a finished job look like a failure.
-  applied = patches.size.with_noun("patch", "patches")
-  io.print_error("sigpatch: applied {applied}; the original is in {options.backup.text()}")
+  done = "{direction.done} {patches.size.with_noun("patch", "patches")}"
+  io.print_error("sigpatch: {done}; {direction.backed_up} is in {backup.text()}")
 }
 
-fn save_failure(failure: saving.NotSaved, backup: Str) -> Failure {
+// Reports where the signatures are, and returns the patched image.
+fn apply_script(image: [u8], layout: Layout, patches: [Patch]) -> List<u8>
+    fails Failure | TooManySignatures {
+  found = patcher.find_signatures(image, patches)
+  print_report(report.locations(:apply, layout, patches, found))
+  patcher.apply(image, layout.header_size, patches, found) catch refusal {
+    reasons = refusal.problems.map(it => report.explain(:apply, it, image, layout, patches))
+    fail Failure.refused(:apply, reasons)
+  }
+}
+
+// Reports where the patched signatures are, and returns the restored image.
+fn undo_script(image: [u8], layout: Layout, patches: [Patch]) -> List<u8>
+    fails Failure | TooManySignatures {
+  found = patcher.find_signatures(image, undo.inverses(patches))
+  print_report(report.locations(:undo, layout, patches, found))
+  undo.restore(image, layout.header_size, patches, found) catch undo.Refusal(refusal) {
+    fail Failure.refused(:undo, report.explain_undo(refusal, image, layout, patches))
+  }
+}
+
+fn print_report(text: Str) fails Failure {
+  io.write_stdout(text) catch e {
+    fail :write_failed("the report was lost, so nothing was written: {e.unquoted()}")
+  }
+}
+
+fn save_failure(failure: saving.NotSaved, direction: Direction, backup: Str) -> Failure {
   match failure {
     :backup_is_image => :bad_input("{backup}: the backup can't be the image itself")
     :backup_exists =>
@@ -107,7 +131,8 @@ fn save_failure(failure: saving.NotSaved, backup: Str) -> Failure {
     :backup_failed(e) =>
       :write_failed("the backup failed, so the image is unchanged: {e.unquoted()}")
     :replace_failed(e) => {
-      :write_failed("the original is in {backup}, but replacing the image failed: {e.unquoted()}")
+      saved = "{direction.backed_up} is in {backup}"
+      :write_failed("{saved}, but replacing the image failed: {e.unquoted()}")
     }
   }
 }
@@ -143,12 +168,14 @@ fn main() -> u8 {
   options = cli.read<Options>("sigpatch") catch e { return cli.report(e) }
   run(options) catch failure {
     return match failure {
-      :refused(reasons) => {
+      Failure(:refused(direction, reasons)) => {
         for reason in reasons { io.print_error("sigpatch: {reason}") }
-        report_error(1, "the script doesn't apply, so nothing was written")
+        report_error(1, "the script {direction.refused}, so nothing was written")
       }
-      :bad_input(message) => report_error(2, message)
-      :write_failed(message) => report_error(3, message)
+      Failure(:bad_input(message)) => report_error(2, message)
+      Failure(:write_failed(message)) => report_error(3, message)
+      TooManySignatures(_) =>
+        report_error(2, "{options.script.text()}: the signatures are too large to search for")
     }
   }
 

@@ -3,7 +3,7 @@ import sim
 import server/scenarios {
   check_all_or_nothing, CommandResult, read_file_bytes, run_command, start_command, write_file,
 }
-import ./fixtures { image_of, patch_text }
+import ./fixtures { image_of, patch, patch_text }
 import ./model
 
 fn original() -> List<u8> { image_of([("code", 0x8000, "one two three")]) }
@@ -153,12 +153,16 @@ test "nothing is written if the report can't be" with scenarios {
   })
 }
 
+// This script never applies, so it just reports what the image holds.
+fn write_probe() {
+  words = ["one", "0ne", "three", "THREE"]
+  write_file("probe", words.map(word => patch_text(word, word, 0, "?", "?")).join(""))
+}
+
 test "whatever fails, the image is the old one or the new, and a second run finishes"
     with scenarios {
   with_tool(() => {
-    // This script never applies, so it just reports what the image holds.
-    words = ["one", "0ne", "three", "THREE"]
-    write_file("probe", words.map(word => patch_text(word, word, 0, "?", "?")).join(""))
+    write_probe()
     check_all_or_nothing("fw fix --backup old", reads: ["fw probe --backup unused"])
   })
 }
@@ -188,6 +192,81 @@ test "when two runs meet, no fix that was reported as applied is lost" with scen
   })
 }
 
+test "an undo is reported, backed up and written" with scenarios {
+  with_tool(() => {
+    write_file("fw", patched())
+    expect run_command("fw fix --undo --backup old") == CommandResult {
+      stdout: "shout: patched signature found at 0x00001c (code, address 0x00008004)\n"
+        + "digit: patched signature found at 0x000019 (code, address 0x00008001)\n",
+      stderr: "sigpatch: undid 2 patches; the patched image is in old\n",
+    }
+
+    expect read_file_bytes("fw") == original() and read_file_bytes("old") == patched()
+  })
+}
+
+test "a script that's only partly in isn't undone" with scenarios {
+  with_tool(() => {
+    image = image_of([("code", 0x8000, "one two THREE")])
+    write_file("fw", image)
+    outcome = run_command("fw fix --undo --backup old")
+    expect outcome.exit_code == 1
+    expect outcome.stderr.lines() == [
+      "sigpatch: digit: expected 30 at 0x000018 (code, address 0x00008000), but found 6f",
+      "sigpatch: the script can't be undone, so nothing was written",
+    ]
+    expect read_file_bytes("fw") == image and read_file_bytes("old") is none
+  })
+}
+
+test "an undo needs a backup of its own, and its report has to be printed" with scenarios {
+  with_tool(() => {
+    expect run_command("fw fix --backup first").exit_code == 0
+    expect run_command("fw fix --undo") == bad_input("--backup is needed (see --help)")
+    expect run_command("fw fix --undo --backup first").exit_code == 2
+    expect run_command("fw fix --undo --backup fw").exit_code == 2
+    expect run_command("fw fix --undo --backup lost/old").exit_code == 3
+    process = start_command("fw fix --undo --backup old")
+    process.close_output()
+    expect process.wait_for_exit(1m) == 3
+    expect read_file_bytes("fw") == patched() and read_file_bytes("first") == original()
+    expect read_file_bytes("old") is none
+  })
+}
+
+test "whatever fails, an undo is done wholly or not at all, and a second run finishes"
+    with scenarios {
+  with_tool(() => {
+    write_file("fw", patched())
+    write_probe()
+    check_all_or_nothing("fw fix --undo --backup old", reads: ["fw probe --backup unused"])
+  })
+}
+
+test "when an undo meets another fix, each that was reported as done is kept" with scenarios {
+  run_as_written()
+  with_tool(() => {
+    write_file("fw", patched())
+    write_file("other", patch_text("other", "ne", 2, " ", "-"))
+    operation = each(1..=80)
+    (first, second) = sim.pause_at_file_operation(
+      operation,
+      1m,
+      () => run_command("fw fix --undo --backup old"),
+      _ => run_command("fw other --backup old2"),
+    )
+
+    if operation == 80 { expect second is none }  // So no operation was left out.
+
+    is_undone = first.exit_code == 0
+    has_other = second?.exit_code == 0
+    expect is_undone or has_other
+    gap = if has_other { "-" } else { " " }
+    contents = if is_undone { "one{gap}two three" } else { "0ne{gap}two THREE" }
+    expect read_file_bytes("fw") == image_of([("code", 0x8000, contents)])
+  })
+}
+
 const sample = "aaabcabdefghijklmn"
 
 // Small numbers, so that generated patches often apply, and often only just fail to. A position
@@ -202,11 +281,11 @@ type Luck = Int where 0 <= it <= 15
 data Draft { anchor: Position, signature_size: Length, start: Position, size: Length, luck: Luck }
 
 // The sample in two sections, with an empty one between them. Either of the two may be empty too.
-fn sections_of(split: Split) -> List<(Str, u32, [u8])> {
-  [("x", 0, sample.bytes[..split]), ("gap", 0x80, ""), ("y", 0x100, sample.bytes[split..])]
+fn sections_of(split: Split, contents: [u8] = sample.bytes) -> List<(Str, u32, [u8])> {
+  [("x", 0, contents[..split]), ("gap", 0x80, ""), ("y", 0x100, contents[split..])]
 }
 
-fn patch_of(name: Str, draft: Draft, image: [u8]) -> script.Patch {
+fn patch_of(name: Str, draft: Draft, image: [u8]) -> Patch {
   header_size = image.size - sample.size
   size = if draft.luck is 5 | 6 { draft.size + 7 } else { draft.size }
   var signature = copy image[header_size + draft.anchor..].first_items(draft.signature_size)
@@ -215,27 +294,30 @@ fn patch_of(name: Str, draft: Draft, image: [u8]) -> script.Patch {
   if draft.luck == 7 { expected[size - 1] = '?' }
   if draft.luck == 8 { signature.push('?') }
   replacement = expected.map(byte => ~byte)
-  script.Patch { name, signature, offset: draft.start - draft.anchor, expected, replacement }
+  Patch { name, signature, offset: draft.start - draft.anchor, expected, replacement }
 }
 
 // Compares the exit code, all that's printed and both files.
-fn expect_as_modeled(split: Split, drafts: [Draft]) {
-  image = image_of(sections_of(split))
-  patches = List.filled_by(drafts.size, i => patch_of("p{i}", drafts[i], image))
+fn expect_outcome(options: Str, image: [u8], patches: [Patch], wanted: model.Outcome) {
   texts =
     patches.map(it => patch_text(it.name, it.signature, it.offset, it.expected, it.replacement))
   write_file("fw", image)
   write_file("fix", texts.join(""))
   scenarios.remove_file("old")
 
-  wanted = model.run(sections_of(split), patches)
-  expect run_command("fw fix --backup old") == wanted.printed
+  expect run_command("fw fix {options}") == wanted.printed
   expect read_file_bytes("fw") == wanted.image
   if wanted.printed.exit_code == 0 {
     expect read_file_bytes("old") == image
   } else {
     expect read_file_bytes("old") is none
   }
+}
+
+fn expect_as_modeled(split: Split, drafts: [Draft]) {
+  image = image_of(sections_of(split))
+  patches = List.filled_by(drafts.size, i => patch_of("p{i}", drafts[i], image))
+  expect_outcome("--backup old", image, patches, model.run(sections_of(split), patches))
 }
 
 type Drafts = List<Draft> where 1 <= it.size <= 4
@@ -274,5 +356,73 @@ test "matches the model as one patch slides past another" with scenarios {
     for start in 3..=10 {
       expect_as_modeled(8, [draft_at(7, 2), draft_at(start, size)])
     }
+  })
+}
+
+// Runs each kind of command on an image with these contents.
+fn expect_all_as_modeled(split: Split, contents: [u8], patches: [Patch]) {
+  sections = sections_of(split, contents)
+  image = image_of(sections)
+  expect_outcome("--backup old", image, patches, model.run(sections, patches))
+  expect_outcome("--undo --backup old", image, patches, model.undo(sections, patches))
+}
+
+// A letter that the sample has already can make a signature repeat, or leave a byte as it is.
+type NewBytes = flipped | all_a | all_d | same
+
+// A patch, which is written into the image beforehand unless it's left out.
+data Fix { draft: Draft, new_bytes: NewBytes, is_left_out: Bool }
+
+type Fixes = List<Fix> where 1 <= it.size <= 3
+
+fn expect_fixes_as_modeled(split: Split, fixes: [Fix]) {
+  var contents = copy sample.bytes, patches = List<Patch>()
+  for index, fix in fixes {
+    drafted = patch_of("p{index}", fix.draft, image_of(sections_of(split)))
+    replacement = drafted.expected.map(byte => match fix.new_bytes {
+      :flipped => ~byte
+      :all_a => 'a'
+      :all_d => 'd'
+      :same => byte
+    })
+
+    patches.push(Patch { ..drafted, replacement })
+    if fix.is_left_out { continue }
+
+    for i, byte in replacement {
+      if 0 <= fix.draft.start + i < contents.size { contents[fix.draft.start + i] = byte }
+    }
+  }
+
+  expect_all_as_modeled(split, contents, patches)
+}
+
+test "matches the model on an image that has some of the patches" (split: Split, fixes: Fixes)
+    with scenarios {
+  with_tool(() => expect_fixes_as_modeled(split, fixes))
+}
+
+test "matches the model as a patch that's in slides over its signature and another patch"
+    with scenarios {
+  run_as_written()
+  anchor = each(2, 7, 8)  // These are a signature that repeats, the other's, and one beside it.
+  other = Fix {
+    draft: Draft { ..draft_at(8, 1), anchor: 7, signature_size: 2 },
+    new_bytes: :flipped,
+    is_left_out: each(false, true),
+  }
+
+  with_tool(() => {
+    for start in -1..=17 {
+      draft = Draft { ..draft_at(start, 2), anchor, signature_size: 2 }
+      expect_fixes_as_modeled(8, [other, Fix { draft, new_bytes: :flipped, is_left_out: false }])
+    }
+  })
+}
+
+test "matches the model where the script would apply somewhere else after an undo" with scenarios {
+  with_tool(() => {
+    patches = [patch("ab", 0, "a", "A"), Patch { ..patch("-", -1, "z", "b"), name: "q" }]
+    expect_all_as_modeled(2, "Ab-ab", patches)
   })
 }

@@ -4,25 +4,90 @@ import server/scenarios { CommandResult }
 import ./fixtures { image_of }
 import ./script { Patch }
 
-// `image` is what the image should hold after `sigpatch IMAGE SCRIPT --backup old`.
+// `image` is what the image should hold after the run. Any backup is named `old`.
 pub data Outcome { printed: CommandResult, image: List<u8> }
 
 // The bytes that a patch would touch.
 data Claimed { name: Text, start: Int, end: Int }
 
+// `output` only counts if there are no `reasons` to refuse.
+data Attempt { report: Text, reasons: List<Text>, output: List<u8> }
+
 pub fn run(sections: [(Str, u32, [u8])], patches: [Patch]) -> Outcome {
   image = image_of(sections)
-  var output = copy image, stdout = "", reasons = List<Text>(), claimed = List<Claimed>()
+  applied = try_patches(sections, image, patches, "signature")
+  outcome(applied, image, "applied {count(patches)}; the original", "doesn't apply")
+}
+
+pub fn undo(sections: [(Str, u32, [u8])], patches: [Patch]) -> Outcome {
+  undone = try_undo(sections, patches)
+  outcome(
+    undone,
+    image_of(sections),
+    "undid {count(patches)}; the patched image",
+    "can't be undone",
+  )
+}
+
+fn count(patches: [Patch]) -> Text {
+  if patches.size == 1 { "1 patch" } else { "{patches.size} patches" }
+}
+
+fn outcome(attempt: Attempt, image: [u8], success: Str, refusal: Str) -> Outcome {
+  stdout = attempt.report
+  if attempt.reasons.is_empty() {
+    printed = CommandResult { stdout, stderr: "sigpatch: {success} is in old\n" }
+    return Outcome { printed, image: attempt.output }
+  }
+
+  reasons = attempt.reasons + ["the script {refusal}, so nothing was written"]
+  stderr = reasons.map(reason => "sigpatch: {reason}\n").join("")
+  Outcome { printed: CommandResult { exit_code: 1, stdout, stderr }, image }
+}
+
+fn try_undo(sections: [(Str, u32, [u8])], patches: [Patch]) -> Attempt {
+  image = image_of(sections)
+  backwards = patches.map(it => Patch {
+    name: it.name,
+    signature: patched_signature(it.signature, patches),
+    offset: it.offset,
+    expected: it.replacement,
+    replacement: it.expected,
+  })
+
+  var undone = try_patches(sections, image, backwards, "patched signature")
+  if not undone.reasons.is_empty() { return undone }
+
+  again = try_patches(sections, undone.output, patches, "signature")
+  undone.reasons = again.reasons.map(reason => "the script wouldn't apply again: {reason}")
+  differences = List.filled_by(image.size, at => at).filter(at => again.output[at] != image[at])
+  if again.reasons.is_empty() and differences.first() is some(at) {
+    undone.reasons.push(
+      "applying the script again would give a different byte at {place(sections, at)}"
+    )
+  }
+
+  undone
+}
+
+// `sections` only gives the layout of the image.
+fn try_patches(
+  sections: [(Str, u32, [u8])],
+  image: [u8],
+  patches: [Patch],
+  sought: Str,
+) -> Attempt {
+  var output = copy image, report = "", reasons = List<Text>(), claimed = List<Claimed>()
   for patch in patches {
     var matches = List<Int>()
     for at in 0..image.size {
       if image[at..].starts_with(patch.signature) { matches.push(at) }
     }
 
-    stdout.add("{patch.name}: signature {where_found(sections, matches)}\n")
+    report.add("{patch.name}: {sought} {where_found(sections, matches)}\n")
     [anchor] = matches else {
       reason = if matches.is_empty() { "isn't in the image" } else { "occurs more than once" }
-      reasons.push("{patch.name}: its signature {reason}")
+      reasons.push("{patch.name}: its {sought} {reason}")
       continue
     }
 
@@ -46,15 +111,7 @@ pub fn run(sections: [(Str, u32, [u8])], patches: [Patch]) -> Outcome {
   }
 
   reasons.append(collisions(sections, claimed))
-  if reasons.is_empty() {
-    noun = if patches.size == 1 { "patch" } else { "patches" }
-    stderr = "sigpatch: applied {patches.size} {noun}; the original is in old\n"
-    return Outcome { printed: CommandResult { stdout, stderr }, image: output }
-  }
-
-  reasons.push("the script doesn't apply, so nothing was written")
-  stderr = reasons.map(reason => "sigpatch: {reason}\n").join("")
-  Outcome { printed: CommandResult { exit_code: 1, stdout, stderr }, image }
+  Attempt { report, reasons, output }
 }
 
 pub fn patched_signature(signature: [u8], patches: [Patch]) -> List<u8> {

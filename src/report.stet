@@ -4,16 +4,28 @@ import ./container { Layout }
 import ./patcher { Problem }
 import ./script { Patch }
 import ./search { Occurrences }
+import ./undo
 
 const max_bytes_shown = 8
 
+// The words that differ between applying a script and undoing it.
+pub table Direction | sought: Str         | done: Str | backed_up: Str      | refused: Str {
+  apply             | "signature"         | "applied" | "the original"      | "doesn't apply"
+  undo              | "patched signature" | "undid"   | "the patched image" | "can't be undone"
+}
+
 // Returns a line for each patch, which says where its signature was found.
-pub fn locations(layout: Layout, patches: [Patch], found: [Occurrences]) -> Text {
+pub fn locations(
+  direction: Direction,
+  layout: Layout,
+  patches: [Patch],
+  found: [Occurrences],
+) -> Text {
   require found.size == patches.size
 
   var report = ""
   for index, patch in patches {
-    report.add("{patch.name}: signature {location(layout, found[index])}\n")
+    report.add("{patch.name}: {direction.sought} {location(layout, found[index])}\n")
   }
 
   report
@@ -30,13 +42,40 @@ fn location(layout: Layout, occurrences: Occurrences) -> Text {
   }
 }
 
+// Returns lines that say why the script can't be undone.
+pub fn explain_undo(
+  refusal: undo.Refusal,
+  image: [u8],
+  layout: Layout,
+  patches: [Patch],
+) -> List<Text> {
+  match refusal {
+    :not_applied(problems) => {
+      inverses = undo.inverses(patches)
+      problems.map(it => explain(:undo, it, image, layout, inverses))
+    }
+    :would_not_reapply(restored, problems) => problems.map(it => {
+      "the script wouldn't apply again: {explain(:apply, it, restored, layout, patches)}"
+    })
+    :would_reapply_differently(at) => [
+      "applying the script again would give a different byte at {layout.describe(at)}",
+    ]
+  }
+}
+
 // Returns a line that says why a patch doesn't apply.
-pub fn explain(problem: Problem, original: [u8], layout: Layout, patches: [Patch]) -> Text {
+pub fn explain(
+  direction: Direction,
+  problem: Problem,
+  original: [u8],
+  layout: Layout,
+  patches: [Patch],
+) -> Text {
   proved require patcher.can_be_explained(problem, original, patches)
 
   match problem {
-    :no_match(index) => "{patches[index].name}: its signature isn't in the image"
-    :several_matches(index) => "{patches[index].name}: its signature occurs more than once"
+    :no_match(index) => "{patches[index].name}: its {direction.sought} isn't in the image"
+    :several_matches(index) => "{patches[index].name}: its {direction.sought} occurs more than once"
     :outside_sections(index) => "{patches[index].name}: it would reach outside the sections"
     :unexpected_bytes(span) => {
       patch = patches[span.patch]
