@@ -99,8 +99,19 @@ fn apply_script(image: [u8], layout: Layout, patches: [Patch]) -> List<u8>
   found = patcher.find_signatures(image, patches)
   print_report(report.locations(:apply, layout, patches, found))
   patcher.apply(image, layout.header_size, patches, found) catch refusal {
-    reasons = refusal.problems.map(it => report.explain(:apply, it, image, layout, patches))
+    var reasons = refusal.problems.map(it => report.explain(:apply, it, image, layout, patches))
+    if is_already_applied(image, layout, patches) { reasons.push("the script is already applied") }
     fail Failure.refused(:apply, reasons)
+  }
+}
+
+// If the search gives up, so would an undo. The script has been refused either way.
+fn is_already_applied(image: [u8], layout: Layout, patches: [Patch]) -> Bool {
+  {
+    found = patcher.find_signatures(image, undo.inverses(patches))
+    undo.would_succeed(image, layout.header_size, patches, found)
+  } catch TooManySignatures(_) {
+    false
   }
 }
 

@@ -205,6 +205,25 @@ test "an undo is reported, backed up and written" with scenarios {
   })
 }
 
+test "a refusal says that the script is already applied, if it could be undone" with scenarios {
+  with_tool(() => {
+    write_file("fw", patched())
+    outcome = run_command("fw fix --backup old")
+    expect outcome.exit_code == 1
+    expect outcome.stderr.lines() == [
+      "sigpatch: shout: expected 74 68 72 65 65 at 0x000020 (code, address 0x00008008), "
+        + "but found 54 48 52 45 45",
+      "sigpatch: digit: expected 6f at 0x000018 (code, address 0x00008000), but found 30",
+      "sigpatch: the script is already applied",
+      "sigpatch: the script doesn't apply, so nothing was written",
+    ]
+    expect read_file_bytes("fw") == patched() and read_file_bytes("old") is none
+
+    write_file("fw", image_of([("code", 0x8000, "one two THREE")]))
+    expect not run_command("fw fix --backup old").stderr.contains("already")
+  })
+}
+
 test "a script that's only partly in isn't undone" with scenarios {
   with_tool(() => {
     image = image_of([("code", 0x8000, "one two THREE")])

@@ -15,7 +15,11 @@ data Attempt { report: Text, reasons: List<Text>, output: List<u8> }
 
 pub fn run(sections: [(Str, u32, [u8])], patches: [Patch]) -> Outcome {
   image = image_of(sections)
-  applied = try_patches(sections, image, patches, "signature")
+  var applied = try_patches(sections, image, patches, "signature")
+  if not applied.reasons.is_empty() and try_undo(sections, patches).reasons.is_empty() {
+    applied.reasons.push("the script is already applied")
+  }
+
   outcome(applied, image, "applied {count(patches)}; the original", "doesn't apply")
 }
 

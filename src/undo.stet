@@ -34,6 +34,15 @@ pub fn restore(image: [u8], header_size: Size, patches: [Patch], found: [Occurre
   restored
 }
 
+// Returns whether an undo would go through.
+pub fn would_succeed(image: [u8], header_size: Size, patches: [Patch], found: [Occurrences]) -> Bool
+    fails TooManySignatures {
+  require found.size == patches.size
+
+  _ = restore(image, header_size, patches, found) catch Refusal(_) { return false }
+  true
+}
+
 // Returns the patches that would put the expected bytes back. Each has the patched signature, since
 // the script may have changed the signature itself.
 pub fn inverses(patches: [Patch]) -> List<Patch> {
