@@ -47,6 +47,38 @@ pub fn apply(original: [u8], header_size: Size, patches: [Patch], found: [Occurr
   patched
 }
 
+// Returns whether `apply` would succeed.
+pub fn would_succeed(
+  original: [u8],
+  header_size: Size,
+  patches: [Patch],
+  found: [Occurrences],
+) -> Bool {
+  require found.size == patches.size
+
+  _ = place_all(original, header_size, patches, found) catch _ { return false }
+  true
+}
+
+// Returns where each patch would start if it were alone in the script, or none if it wouldn't
+// apply.
+pub fn fitting_starts(
+  original: [u8],
+  header_size: Size,
+  patches: [Patch],
+  found: [Occurrences],
+) -> List<Size?> {
+  require found.size == patches.size
+
+  List.filled_by(patches.size, index => {
+    span = place(index, patches[index], found[index], header_size, original.size) catch _ {
+      return none
+    }
+
+    if original[span.start..span.end] == patches[index].expected { span.start } else { none }
+  })
+}
+
 // Returns the span of each patch, in the script's order.
 fn place_all(
   original: [u8],
