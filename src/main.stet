@@ -1,4 +1,5 @@
 // sigpatch IMAGE SCRIPT [--undo] --backup FILE
+// sigpatch IMAGE SCRIPT --check
 
 must not panic
 
@@ -11,15 +12,19 @@ import ./report { Direction }
 import ./saving
 import ./script { Patch }
 import ./search { TooManySignatures }
+import ./status
 import ./undo
 
 // Applies a patch script to a firmware image. Nothing is written unless all of it applies.
 data Options {
   image: cli.File,
   script: cli.File,
-  backup: cli.File,  // save the image here first, as it is now
-  undo: Bool,        // take the script's patches out again
+  backup: cli.File?,  // save the image here first, as it is now (required, except with --check)
+  undo: Bool,         // take the script's patches out again
+  check: Bool,        // only tell which of the patches are in
 }
+  where check or backup is not none, "--backup is needed",
+    not check or (backup is none and not undo), "--check can't go with --undo or --backup"
 
 Options is cli.Cli {
   image as "IMAGE", script as "SCRIPT", backup as "--backup FILE"
@@ -33,7 +38,7 @@ claim never uses files except [files.read, saving.save]
 claim before saving.save(image_path, backup_path, original, patched) {
   any cli.read<Options>(_, _, _, _, _) returned options {
     image_path == options.image.path()
-      and backup_path == options.backup.path()
+      and backup_path == options.backup?.path()
       and was_image_read(options, original)
       and any script.parse(source) returned patches {
         was_read(options.script, source)
@@ -71,19 +76,21 @@ spec fn is_input_bad(options: Options) -> Bool {
 // The ways that a run can fail. Each one holds what the user is told.
 type Failure = refused(Direction, reasons: List<Text>) | bad_input(Text) | write_failed(Text)
 
-fn run(options: Options) fails Failure | TooManySignatures {
+// Returns the exit code.
+fn run(options: Options) -> u8 fails Failure | TooManySignatures {
   image = io.read(options.image.path()) catch e { fail Failure.bad_input(e.unquoted()) }
   layout = container.parse(image) catch e { fail Failure.bad_input("{options.image.text()}: {e}") }
   source = io.read(options.script.path()) catch e { fail Failure.bad_input(e.unquoted()) }
   patches = script.parse(source) catch e { fail Failure.bad_input("{options.script.text()}: {e}") }
 
+  // A check is the only kind of run that has no backup.
+  backup = options.backup else return check_script(image, layout, patches)
   (direction, changed) = if options.undo {
     (Direction.undo, undo_script(image, layout, patches))
   } else {
     (Direction.apply, apply_script(image, layout, patches))
   }
 
-  backup = options.backup
   saving.save(options.image.path(), backup.path(), image, changed) catch e {
     fail save_failure(e, direction, backup.text())
   }
@@ -91,6 +98,15 @@ fn run(options: Options) fails Failure | TooManySignatures {
   // This goes to standard error, so that losing it can't make a finished job look like a failure.
   done = "{direction.done} {patches.size.with_noun("patch", "patches")}"
   io.print_error("sigpatch: {done}; {direction.backed_up} is in {backup.text()}")
+  0
+}
+
+// Reports each patch's state, and returns the verdict's exit code.
+fn check_script(image: [u8], layout: Layout, patches: [Patch]) -> u8
+    fails Failure | TooManySignatures {
+  findings = status.examine(image, layout.header_size, patches)
+  print_report(report.states(layout, patches, findings))
+  findings.verdict.exit_code
 }
 
 // Reports where the signatures are, and returns the patched image.
@@ -178,7 +194,7 @@ fn main() -> u8 {
 
   options = cli.read<Options>("sigpatch") catch e { return cli.report(e) }
   run(options) catch failure {
-    return match failure {
+    match failure {
       Failure(:refused(direction, reasons)) => {
         for reason in reasons { io.print_error("sigpatch: {reason}") }
         report_error(1, "the script {direction.refused}, so nothing was written")
@@ -189,6 +205,4 @@ fn main() -> u8 {
         report_error(2, "{options.script.text()}: the signatures are too large to search for")
     }
   }
-
-  0
 }

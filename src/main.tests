@@ -286,6 +286,43 @@ test "when an undo meets another fix, each that was reported as done is kept" wi
   })
 }
 
+test "a check goes with no other option, and needs good input" with scenarios {
+  with_tool(() => {
+    for options in ["--undo", "--backup old", "--undo --backup old"] {
+      expect run_command("fw fix --check {options}")
+        == bad_input("--check can't go with --undo or --backup (see --help)")
+    }
+
+    expect run_command("lost fix --check") == bad_input("lost: no such file or folder")
+    expect run_command("fw lost --check") == bad_input("lost: no such file or folder")
+    write_file("fix", "")
+    expect run_command("fw fix --check") == bad_input("fix: the script has no patches")
+    expect is_untouched()
+  })
+}
+
+test "a check doesn't even try to change the disk" with scenarios {
+  with_tool(() => {
+    for (image, exit_code) in [(original(), 0), (patched(), 4), (image_of([]), 1)] {
+      write_file("fw", image)
+      changes = scenarios.main_host().edit_disk(disk => disk.changes_tried)
+      expect run_command("fw fix --check").exit_code == exit_code
+      expect scenarios.main_host().edit_disk(disk => disk.changes_tried) == changes
+    }
+  })
+}
+
+test "a check gives 3 if its report is lost, whatever the verdict" with scenarios {
+  with_tool(() => {
+    for image in [original(), patched(), image_of([])] {
+      write_file("fw", image)
+      process = start_command("fw fix --check")
+      process.close_output()
+      expect process.wait_for_exit(1m) == 3
+    }
+  })
+}
+
 const sample = "aaabcabdefghijklmn"
 
 // Small numbers, so that generated patches often apply, and often only just fail to. A position
@@ -326,7 +363,7 @@ fn expect_outcome(options: Str, image: [u8], patches: [Patch], wanted: model.Out
 
   expect run_command("fw fix {options}") == wanted.printed
   expect read_file_bytes("fw") == wanted.image
-  if wanted.printed.exit_code == 0 {
+  if wanted.printed.exit_code == 0 and options != "--check" {
     expect read_file_bytes("old") == image
   } else {
     expect read_file_bytes("old") is none
@@ -384,6 +421,7 @@ fn expect_all_as_modeled(split: Split, contents: [u8], patches: [Patch]) {
   image = image_of(sections)
   expect_outcome("--backup old", image, patches, model.run(sections, patches))
   expect_outcome("--undo --backup old", image, patches, model.undo(sections, patches))
+  expect_outcome("--check", image, patches, model.check(sections, patches))
 }
 
 // A letter that the sample has already can make a signature repeat, or leave a byte as it is.

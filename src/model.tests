@@ -33,6 +33,55 @@ pub fn undo(sections: [(Str, u32, [u8])], patches: [Patch]) -> Outcome {
   )
 }
 
+pub fn check(sections: [(Str, u32, [u8])], patches: [Patch]) -> Outcome {
+  image = image_of(sections)
+  var stdout = "", words = Set<Text>()
+  for patch in patches {
+    patched = patched_signature(patch.signature, patches)
+    (word, start) = if find(sections, patch.signature, patch.offset, patch.expected) is some(at) {
+      ("pending", at)
+    } else if find(sections, patched, patch.offset, patch.replacement) is some(at) {
+      ("applied", at)
+    } else {
+      stdout.add("{patch.name}: unknown\n")
+      continue
+    }
+
+    shown = if patch.expected == patch.replacement { "unchanged" } else { word }
+    words.add(shown)
+    stdout.add("{patch.name}: {shown} at {place(sections, start)}\n")
+  }
+
+  (exit_code, verdict) = if run(sections, patches).printed.exit_code == 0 {
+    (0, "can be applied")
+  } else if undo(sections, patches).printed.exit_code == 0 {
+    (4, "is already applied")
+  } else if words.has("pending") and words.has("applied") {
+    (1, "is partly applied")
+  } else {
+    (1, "can be neither applied nor undone")
+  }
+
+  stdout.add("The script {verdict}.\n")
+  Outcome { printed: CommandResult { exit_code: u8(exit_code), stdout }, image }
+}
+
+// Returns where the bytes are, if the signature occurs once and they're at the offset from it.
+fn find(sections: [(Str, u32, [u8])], signature: [u8], offset: Int, bytes: [u8]) -> Int? {
+  image = image_of(sections)
+  [anchor] = matches_of(image, signature) else return none
+  for i, byte in bytes {
+    at = anchor + offset + i
+    if section_at(sections, at) is none or image[at] != byte { return none }
+  }
+
+  anchor + offset
+}
+
+fn matches_of(image: [u8], signature: [u8]) -> List<Int> {
+  List.filled_by(image.size, at => at).filter(at => image[at..].starts_with(signature))
+}
+
 fn count(patches: [Patch]) -> Text {
   if patches.size == 1 { "1 patch" } else { "{patches.size} patches" }
 }
@@ -83,11 +132,7 @@ fn try_patches(
 ) -> Attempt {
   var output = copy image, report = "", reasons = List<Text>(), claimed = List<Claimed>()
   for patch in patches {
-    var matches = List<Int>()
-    for at in 0..image.size {
-      if image[at..].starts_with(patch.signature) { matches.push(at) }
-    }
-
+    matches = matches_of(image, patch.signature)
     report.add("{patch.name}: {sought} {where_found(sections, matches)}\n")
     [anchor] = matches else {
       reason = if matches.is_empty() { "isn't in the image" } else { "occurs more than once" }

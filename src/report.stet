@@ -4,6 +4,7 @@ import ./container { Layout }
 import ./patcher { Problem }
 import ./script { Patch }
 import ./search { Occurrences }
+import ./status { Status }
 import ./undo
 
 const max_bytes_shown = 8
@@ -40,6 +41,25 @@ fn location(layout: Layout, occurrences: Occurrences) -> Text {
     _ if unlisted > 0 => "found {occurrences.count} times, at {places} and {unlisted} more"
     else => "found {occurrences.count} times, at {places}"
   }
+}
+
+// Returns a line for each patch, which says whether it's in the image, and then the verdict.
+pub fn states(layout: Layout, patches: [Patch], findings: Status) -> Text {
+  require findings.states.size == patches.size
+
+  var report = ""
+  for index, patch in patches {
+    state = match findings.states[index] {
+      :pending(start) => "pending at {layout.describe(start)}"
+      :applied(start) => "applied at {layout.describe(start)}"
+      :unchanged(start) => "unchanged at {layout.describe(start)}"
+      :unknown => "unknown"
+    }
+
+    report.add("{patch.name}: {state}\n")
+  }
+
+  report + "{findings.verdict.sentence}\n"
 }
 
 // Returns lines that say why the script can't be undone.
