@@ -323,6 +323,98 @@ test "a check gives 3 if its report is lost, whatever the verdict" with scenario
   })
 }
 
+// A controller's image, whose code has these routines.
+fn controller(routines: Str, text: Str) -> List<u8> {
+  image_of([("code", 0x1000, routines.bytes), ("text", 0x2000, text.bytes)])
+}
+
+// Returns a script of the controller's fixes that have these names.
+fn controller_fixes(names: [Str]) -> Text {
+  fixes = [
+    ("timeout", patch_text("timeout", "Nq0<\0d", 4, "\0d", "\u{1}t")),
+    ("return", patch_text("return", "Nq0<\0d", 7, "u", "s")),
+    ("spelling", patch_text("spelling", " OK", -3, "OI", "IO")),
+    ("version", patch_text("version", "v2.", 3, "1", "1")),
+  ]
+  fixes.filter(fix => names.has(fix.0)).map(fix => fix.1).join("")
+}
+
+// Runs the tool on the controller's files, and returns what it printed on standard error.
+fn expect_run(options: Str, exit_code: u8, lines: [Text]) -> Text {
+  outcome = run_command("fw.img fix.patch {options}")
+  expect outcome.exit_code == exit_code
+  expect outcome.stdout == lines.map(line => "{line}\n").join("")
+  outcome.stderr
+}
+
+test "a fix is checked, applied, checked, refused, undone and applied again" with scenarios {
+  with_tool(() => {
+    before = controller("--Nq0<\0dNu--", "v2.1 CALIBRATOIN OK")
+    after = controller("--Nq0<\u{1}tNs--", "v2.1 CALIBRATION OK")
+    write_file("fw.img", before)
+    write_file("fix.patch", controller_fixes(["timeout", "return", "spelling", "version"]))
+    states: List<Text> = [
+      "timeout: pending at 0x00002e (code, address 0x00001006)",
+      "return: pending at 0x000031 (code, address 0x00001009)",
+      "spelling: pending at 0x000041 (text, address 0x0000200d)",
+      "version: unchanged at 0x000037 (text, address 0x00002003)",
+    ]
+    found: List<Text> = [
+      "timeout: signature found at 0x00002a (code, address 0x00001002)",
+      "return: signature found at 0x00002a (code, address 0x00001002)",
+      "spelling: signature found at 0x000044 (text, address 0x00002010)",
+      "version: signature found at 0x000034 (text, address 0x00002000)",
+    ]
+
+    expect expect_run("--check", 0, states + ["The script can be applied."]) == ""
+    _ = expect_run("--backup original.img", 0, found)
+    expect read_file_bytes("fw.img") == after
+
+    applied = states.map(line => line.replace("pending", "applied"))
+    expect expect_run("--check", 4, applied + ["The script is already applied."]) == ""
+    not_found: List<Text> = ["timeout: signature not found", "return: signature not found"]
+    expect expect_run("--backup second.img", 1, not_found + found[2..]).contains("already applied")
+
+    found_patched = found.map(line => line.replace("signature", "patched signature"))
+    _ = expect_run("--undo --backup patched.img", 0, found_patched)
+    expect read_file_bytes("fw.img") == before and read_file_bytes("patched.img") == after
+
+    _ = expect_run("--backup original.img", 0, found)
+    expect read_file_bytes("fw.img") == after and read_file_bytes("original.img") == before
+  })
+}
+
+test "a check finds a script partly applied" with scenarios {
+  with_tool(() => {
+    write_file("fw.img", controller("--Nq0<\0dNu--", "v2.2 CALIBRATION OK"))
+    write_file("fix.patch", controller_fixes(["timeout", "spelling", "version"]))
+    _ = expect_run("--check", 1, [
+      "timeout: pending at 0x00002e (code, address 0x00001006)",
+      "spelling: applied at 0x000041 (text, address 0x0000200d)",
+      "version: unknown",
+      "The script is partly applied.",
+    ])
+  })
+}
+
+test "a fix isn't undone in an image that also has an unpatched copy of the routine"
+    with scenarios {
+  with_tool(() => {
+    image = controller("--Nq0<\u{1}tNu--Nq0<\0dNu", "v2.1 CALIBRATION OK")
+    write_file("fw.img", image)
+    write_file("fix.patch", controller_fixes(["timeout", "spelling"]))
+    errors = expect_run("--undo --backup patched.img", 1, [
+      "timeout: patched signature found at 0x00002a (code, address 0x00001002)",
+      "spelling: patched signature found at 0x00004c (text, address 0x00002010)",
+    ])
+    expect errors.lines() == [
+      "sigpatch: the script wouldn't apply again: timeout: its signature occurs more than once",
+      "sigpatch: the script can't be undone, so nothing was written",
+    ]
+    expect read_file_bytes("fw.img") == image and read_file_bytes("patched.img") is none
+  })
+}
+
 const sample = "aaabcabdefghijklmn"
 
 // Small numbers, so that generated patches often apply, and often only just fail to. A position

@@ -24,7 +24,11 @@ def patch(name, signature, offset, expected, replacement):
 def run(image, patches, backup):
     Path("image").write_bytes(image)
     Path("script").write_text("".join(patches))
-    command = [os.environ["PROGRAM"], "image", "script", "--backup", backup]
+    return run_again("--backup", backup)
+
+
+def run_again(*options):
+    command = [os.environ["PROGRAM"], "image", "script", *options]
     return subprocess.run(command, capture_output=True, text=True, timeout=120)
 
 
@@ -46,6 +50,15 @@ def many_patches_in_the_most_sections():
     assert [int(line.split()[4], 16) for line in outcome.stdout.splitlines()] == anchors
     assert Path("image").read_bytes() == wanted
     assert Path("backup").read_bytes() == original
+
+    outcome = run_again("--check")
+    assert outcome.returncode == 4, outcome.stdout[-500:]
+    assert outcome.stdout.count(": applied at ") == len(patches)
+
+    outcome = run_again("--undo", "--backup", "patched")
+    assert outcome.returncode == 0, outcome.stderr[:500]
+    assert Path("image").read_bytes() == original
+    assert Path("patched").read_bytes() == wanted
 
 
 def signatures_that_match_all_through_erased_flash():
@@ -74,6 +87,26 @@ def a_signature_too_large_to_search_for():
     assert not Path("unwanted").exists()
 
 
+def a_signature_that_is_only_too_large_once_patched():
+    # The search's tables grow with the number of different bytes in the signatures.
+    contents = b"\1" + b"\2" * (5 * MEGABYTE)
+    replacement = random.Random(3).randbytes(len(contents))
+    original = header([len(contents)]) + contents
+    patched = header([len(contents)]) + replacement
+
+    outcome = run(original, [patch("p", contents, 0, contents, replacement)], "unpatched")
+    assert outcome.returncode == 0, outcome.stderr[:500]
+    outcome = run_again("--backup", "unwanted")
+    assert outcome.returncode == 1 and "already" not in outcome.stderr, outcome.stderr[:500]
+    assert run_again("--undo", "--backup", "unwanted").returncode == 2
+    assert run_again("--check").returncode == 2
+    assert Path("image").read_bytes() == patched
+    assert not Path("unwanted").exists()
+
+    Path("image").write_bytes(original)
+    assert run_again("--check").returncode == 0
+
+
 def a_backup_name_that_a_huge_file_has():
     original = header([3]) + b"abc"
     size = 1 << 40  # It's one hole, and takes no space.
@@ -91,4 +124,5 @@ def a_backup_name_that_a_huge_file_has():
 many_patches_in_the_most_sections()
 signatures_that_match_all_through_erased_flash()
 a_signature_too_large_to_search_for()
+a_signature_that_is_only_too_large_once_patched()
 a_backup_name_that_a_huge_file_has()

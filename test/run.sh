@@ -69,3 +69,18 @@ cp "$examples/controller.img" fw
 mkfifo pipe
 expect_exit 2 "$PROGRAM" fw "$examples/fixes.patch" --backup pipe
 cmp "$examples/controller.img" fw
+
+# A fix is recognized, even in a piped image, and undoing it keeps the image's permissions.
+expect_exit 0 "$PROGRAM" fw "$examples/fixes.patch" --check
+cat patched | expect_exit 4 "$PROGRAM" /dev/stdin "$examples/fixes.patch" --check
+diff - out <<END
+longer-timeout: applied at 0x000048 (code, address 0x00008008)
+spelling: applied at 0x000072 (text, address 0x0000c016)
+The script is already applied.
+END
+cp patched fw
+chmod 640 fw
+(umask 022 && expect_exit 0 "$PROGRAM" fw "$examples/fixes.patch" --undo --backup undone)
+cmp "$examples/controller.img" fw
+cmp patched undone
+test "$(ls -l fw | cut -c 2-10) $(ls -l undone | cut -c 2-10)" = "rw-r----- rw-r-----"
