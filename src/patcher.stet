@@ -55,6 +55,8 @@ pub fn would_succeed(
   found: [Occurrences],
 ) -> Bool {
   require found.size == patches.size
+  proved require are_occurrences_of(found, original, patches)
+  claim result == applies_cleanly(original, header_size, patches)
 
   _ = place_all(original, header_size, patches, found) catch _ { return false }
   true
@@ -196,6 +198,23 @@ pub spec fn is_patched(image: [u8], original: [u8], patches: [Patch]) -> Bool {
     }
 }
 
+// What an image becomes, if the patches apply cleanly.
+pub spec fn patched_image(original: [u8], patches: [Patch]) -> [u8] {
+  range_list(0, original.size).map(at => patched_byte(original, patches, at))
+}
+
+spec fn patched_byte(original: [u8], patches: [Patch], at: Int) -> u8 {
+  require 0 <= at < original.size
+
+  index = patches.find_where(patch => touches(original, patch, at)) else return original[at]
+  patches[index].replacement[at - start_of(original, patches[index])]
+}
+
+pub proof fn only_one_is_patched(image: [u8], original: [u8], patches: [Patch]) {
+  require is_patched(image, original, patches)
+  claim image == patched_image(original, patches)
+}
+
 // What the report relies on: the problem's patches are in the script, and any bytes that it calls
 // unexpected are in the image, and really differ.
 pub spec fn can_be_explained(problem: Problem, original: [u8], patches: [Patch]) -> Bool {
@@ -209,7 +228,7 @@ pub spec fn can_be_explained(problem: Problem, original: [u8], patches: [Patch])
   }
 }
 
-spec fn can_all_be_explained(problems: [Problem], original: [u8], patches: [Patch]) -> Bool {
+pub spec fn can_all_be_explained(problems: [Problem], original: [u8], patches: [Patch]) -> Bool {
   every problem in problems { can_be_explained(problem, original, patches) }
 }
 

@@ -69,6 +69,8 @@ pub fn explain_undo(
   layout: Layout,
   patches: [Patch],
 ) -> List<Text> {
+  proved require undo.can_be_explained(refusal, image, patches)
+
   match refusal {
     :not_applied(problems) => {
       inverses = undo.inverses(patches)
