@@ -71,8 +71,14 @@ pub fn fitting_starts(
   found: [Occurrences],
 ) -> List<Size?> {
   require found.size == patches.size
+  proved require are_occurrences_of(found, original, patches)
+  claim result.size == patches.size and every i in 0..patches.size {
+    (result[i] is not none) == fits(original, header_size, patches[i])
+      and if result[i] is some(start) { start == start_of(original, patches[i]) }
+  }
 
   List.filled_by(patches.size, index => {
+    proof count_decides(original, patches[index].signature, found[index])
     span = place(index, patches[index], found[index], header_size, original.size) catch _ {
       return none
     }
@@ -150,7 +156,7 @@ spec fn occurs_once(original: [u8], signature: [u8]) -> Bool {
   }
 }
 
-spec fn start_of(original: [u8], patch: Patch) -> Int {
+pub spec fn start_of(original: [u8], patch: Patch) -> Int {
   anchor_of(original, patch.signature) + patch.offset
 }
 
@@ -159,7 +165,7 @@ spec fn end_of(original: [u8], patch: Patch) -> Int {
 }
 
 // The signature occurs once, and the expected bytes are at the offset from it, past the header.
-spec fn fits(original: [u8], header_size: Int, patch: Patch) -> Bool {
+pub spec fn fits(original: [u8], header_size: Int, patch: Patch) -> Bool {
   start = start_of(original, patch)
   end = end_of(original, patch)
   occurs_once(original, patch.signature)

@@ -21,6 +21,9 @@ pub table Verdict | sentence: Str                                   | exit_code:
 pub data Status { states: List<State>, verdict: Verdict }
 
 pub fn examine(image: [u8], header_size: Size, patches: [Patch]) -> Status fails TooManySignatures {
+  claim if succeeds { are_states_of(result.states, image, header_size, patches) }
+  claim if succeeds { result.verdict == verdict_on(image, header_size, patches) }
+
   found = patcher.find_signatures(image, patches)
   pending = patcher.fitting_starts(image, header_size, patches, found)
 
@@ -50,4 +53,52 @@ fn state_of(patch: Patch, pending: Size?, applied: Size?) -> State {
   start = pending else applied else return :unknown
   if patch.replacement == patch.expected { return :unchanged(start) }
   if pending is none { :applied(start) } else { :pending(start) }
+}
+
+// The rules, in the ticket's terms.
+
+spec fn are_states_of(states: [State], image: [u8], header_size: Int, patches: [Patch]) -> Bool {
+  inverses = undo.inverses_of(patches)
+  states.size == patches.size and every i in 0..patches.size {
+    is_state_of(states[i], image, header_size, patches[i], inverses[i])
+  }
+}
+
+spec fn is_state_of(
+  state: State,
+  image: [u8],
+  header_size: Int,
+  patch: Patch,
+  inverse: Patch,
+) -> Bool {
+  fitting = if patcher.fits(image, header_size, patch) { patch } else { inverse }
+  start = patcher.start_of(image, fitting)
+  match state {
+    :pending(at) => is_pending(image, header_size, patch) and at == start
+    :applied(at) => is_applied(image, header_size, patch, inverse) and at == start
+    :unchanged(at) => patcher.fits(image, header_size, fitting)
+      and patch.replacement == patch.expected
+      and at == start
+    :unknown => not patcher.fits(image, header_size, fitting)
+  }
+}
+
+spec fn is_pending(image: [u8], header_size: Int, patch: Patch) -> Bool {
+  patch.replacement != patch.expected and patcher.fits(image, header_size, patch)
+}
+
+spec fn is_applied(image: [u8], header_size: Int, patch: Patch, inverse: Patch) -> Bool {
+  patch.replacement != patch.expected
+    and not patcher.fits(image, header_size, patch)
+    and patcher.fits(image, header_size, inverse)
+}
+
+pub spec fn verdict_on(image: [u8], header_size: Int, patches: [Patch]) -> Verdict {
+  if patcher.applies_cleanly(image, header_size, patches) { return :applicable }
+  if undo.can_be_undone(image, header_size, patches) { return :already_applied }
+
+  inverses = undo.inverses_of(patches)
+  is_mixed = (any i in 0..patches.size { is_pending(image, header_size, patches[i]) })
+    and any i in 0..patches.size { is_applied(image, header_size, patches[i], inverses[i]) }
+  if is_mixed { :partly_applied } else { :neither }
 }
