@@ -33,18 +33,29 @@ Options is cli.Cli {
 // Files are only written by `save`.
 claim never uses files except [files.read, saving.save]
 
-// It's given the image and the backup that the command line names, and only once the script that
-// it names is known to apply to what that image held.
-claim before saving.save(image_path, backup_path, original, patched) {
+// It's given the image and the backup that the command line names, and never by a check. The script
+// that it names is by then known to apply to what that image held, or with --undo, to be undone.
+claim before saving.save(image_path, backup_path, original, changed) {
   any cli.read<Options>(_, _, _, _, _) returned options {
-    image_path == options.image.path()
-      and backup_path == options.backup?.path()
+    not options.check
+      and image_path == options.image.path()
+      and options.backup is some(backup)
+      and backup_path == backup.path()
       and was_image_read(options, original)
       and any script.parse(source) returned patches {
-        was_read(options.script, source)
-          and patcher.applies_cleanly(original, container.header_size_of(original), patches)
-          and patcher.is_patched(patched, original, patches)
+        was_read(options.script, source) and is_as_asked(options, changed, original, patches)
       }
+  }
+}
+
+spec fn is_as_asked(options: Options, changed: [u8], image: [u8], patches: [Patch]) -> Bool {
+  header_size = container.header_size_of(image)
+  if options.undo {
+    undo.can_be_undone(image, header_size, patches)
+      and undo.is_undone(changed, image, header_size, patches)
+  } else {
+    patcher.applies_cleanly(image, header_size, patches)
+      and patcher.is_patched(changed, image, patches)
   }
 }
 
@@ -56,11 +67,26 @@ spec fn was_image_read(options: Options, image: [u8]) -> Bool {
   was_read(options.image, image) and any container.parse(bytes) returned _ { bytes == image }
 }
 
+// The script can't do what was asked. For a check, it can be neither applied nor undone.
 spec fn is_script_unfit(options: Options) -> Bool {
   any container.parse(image) returned _ {
+    header_size = container.header_size_of(image)
     was_read(options.image, image) and any script.parse(source) returned patches {
       was_read(options.script, source)
-        and not patcher.applies_cleanly(image, container.header_size_of(image), patches)
+        and (options.undo or not patcher.applies_cleanly(image, header_size, patches))
+        and if options.undo or options.check { not undo.can_be_undone(image, header_size, patches) }
+    }
+  }
+}
+
+// A check was asked for and printed, and this is the right verdict on its two files.
+spec fn was_checked(verdict: status.Verdict) -> Bool {
+  io.write_stdout returned _ and any cli.read<Options> returned options {
+    options.check and any container.parse(image) returned _ {
+      was_read(options.image, image) and any script.parse(source) returned patches {
+        was_read(options.script, source)
+          and verdict == status.verdict_on(image, container.header_size_of(image), patches)
+      }
     }
   }
 }
@@ -123,6 +149,11 @@ fn apply_script(image: [u8], layout: Layout, patches: [Patch]) -> List<u8>
 
 // If the search gives up, so would an undo. The script has been refused either way.
 fn is_already_applied(image: [u8], layout: Layout, patches: [Patch]) -> Bool {
+  claim if result { undo.can_be_undone(image, layout.header_size, patches) }
+  claim result
+    or search.find_all failed _
+    or not undo.can_be_undone(image, layout.header_size, patches)
+
   {
     found = patcher.find_signatures(image, undo.inverses(patches))
     undo.would_succeed(image, layout.header_size, patches, found)
@@ -170,11 +201,14 @@ fn report_error(exit_code: u8, message: Str) -> u8 {
 }
 
 fn main() -> u8 {
-  // Each exit code is only given for its own reasons. So a script that applies is saved, unless one
-  // of the reasons for 2 or 3 gets in the way.
-  claim result <= 3 and saving.save.calls.size <= 1
+  // Each exit code is only given for its own reasons. So a script that can be applied or undone as
+  // asked is saved, unless one of the reasons for 2 or 3 gets in the way.
+  claim result <= 4 and saving.save.calls.size <= 1
   claim (result == 0)
-    == (saving.save returned _ or cli.read<Options> failed cli.Error { reason: :help, .. })
+    == (saving.save returned _
+      or was_checked(:applicable)
+      or cli.read<Options> failed cli.Error { reason: :help, .. })
+  claim (result == 4) == was_checked(:already_applied)
   claim if result == 1 {
     any cli.read<Options> returned options { is_script_unfit(options) }
   }
@@ -190,7 +224,7 @@ fn main() -> u8 {
     io.write_stdout failed _ or saving.save failed (:backup_failed(_) | :replace_failed(_))
   }
 
-  claim if result is 1 | 2 { saving.was_nothing_written() }
+  claim if result is 1 | 2 | 4 { saving.was_nothing_written() }
 
   options = cli.read<Options>("sigpatch") catch e { return cli.report(e) }
   run(options) catch failure {
