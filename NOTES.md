@@ -1,20 +1,23 @@
 # Notes
 
 ## Open questions
-None.
+- Should `--output` be able to name the image itself? The ticket has it replace "any file that's there", but that would replace the image with no backup, against rule 5. So it's refused for now.
+- Should `--output` be refused if it names the script? No rule protects the script, so for now it's replaced like any other file.
 
 ## Rules that must always hold
 1. A script isn't applied unless every signature occurs exactly once in the image, counting occurrences that overlap.
 2. A script isn't applied if any patch finds other bytes than it expects.
 3. Nothing is written if two patches would touch the same byte.
 4. The patched image has each patch's new bytes, and is the same as the original everywhere else.
-5. The backup is completely written before the image is replaced, so no crash can lose the original. For an undo, here and below, the original is the image as it was before the undo.
+5. The backup is completely written before the image is replaced, so no crash can lose the original. For an undo, here and below, the original is the image as it was before the undo. A run with `--output` makes no backup, so it never changes or removes the image.
 6. A backup never overwrites something else, such as an earlier backup.
 7. A plain run applies any script that breaks none of these rules, and leaves the image's header alone.
 8. An undo goes through exactly when each patched signature occurs once, each patch's new bytes are at its offset from there, within the sections, no two patches share a byte, and rule 9 would hold.
 9. Applying the script to an image that an undo wrote gives back, byte for byte, the image that the undo was given.
 10. An undo is all or nothing. It puts back each patch's expected bytes, and changes no others.
 11. A check never writes, and its verdict agrees with what applying or undoing would do.
+12. After a run with `--output` succeeds, the output holds exactly what the same run with `--backup` would have left in the image.
+13. The output is never left partly written, and a run that's refused leaves it as it was, or missing.
 
 ## Other rules
 - A signature, patched or not, is searched for in the whole file, so an occurrence in the header, or one that runs from one section into the next, counts too.
@@ -33,3 +36,7 @@ None.
 - The image keeps its permissions to read, write and execute. Set-user-ID and set-group-ID are dropped, as when a user edits a file. A new backup gets the image's, less the umask and execute bits, and its owner can always read and write it. It gets the group of any new file, and not the image's.
 - An image that the user may not write, or that's a pipe, isn't replaced. Its backup has been written by then, and stays.
 - If the report can't be printed, nothing is written.
+- If the output isn't a regular file, or is the image by any name, even a hard link, nothing is written and the exit code is 2. As with the backup's name, that's only looked at once the report is printed and the script is known to fit.
+- With `--output`, the image can't have one of the hidden names above, or be a link to one, since saving the output could remove it. That gives 2.
+- A new output gets the permissions that a new backup would, and one that exists keeps its own, as the image does. If it's a symbolic link, the result goes where it leads, even if no file is there yet.
+- An output that exists is replaced without being read. If another run is creating it or patching it at that moment, this one may give 3 and leave it to that run.
