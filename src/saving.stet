@@ -1,4 +1,4 @@
-// Backs up the original image, and then replaces it.
+// Backs up the original image and then replaces it, or else saves the result to another file.
 
 import file_changes { Snapshot }
 import file_details
@@ -12,6 +12,12 @@ pub type NotSaved =
   | backup_is_temporary
   | backup_failed(io.Error)
   | replace_failed(io.Error)
+
+pub type OutputNotSaved =
+  | output_is_image
+  | output_is_not_file
+  | image_is_temporary
+  | output_failed(io.Error)
 
 // Each file is written under a temporary name, synced and then renamed, so neither is ever partial.
 pub fn save(image: Path, backup: Path, original: [u8], patched: [u8]) fails NotSaved {
@@ -122,6 +128,30 @@ fn spare_owner_from_umask() {
 fn replace_image(image: Path, original: [u8], patched: [u8]) fails NotSaved {
   Snapshot { bytes: original }.replace_if_unchanged(image, patched) catch e {
     fail :replace_failed(e)
+  }
+}
+
+// Leaves the image alone. The output is renamed into place too, so it's never partial.
+pub fn save_output(image: Path, output: Path, changed: [u8]) fails OutputNotSaved {
+  {
+    // There's no backup, so either of these could lose the original. A save removes what it takes
+    // for the leftover of a killed run.
+    if io.is_same_file(output, image) { fail OutputNotSaved.output_is_image }
+    if has_temporary_name(file_details.resolve_link(image)) {
+      fail OutputNotSaved.image_is_temporary
+    }
+
+    spare_owner_from_umask()
+    match io.stat(output) {
+      none => Snapshot { bytes: none }.replace_if_unchanged(output, changed, backup_mode(image))
+
+      // A Snapshot would have to read the old file, which may be huge or unreadable. `io.save`
+      // would write in place under /dev or /sys.
+      some(stat) if stat.kind is :file => io.save_with(output, add => add(changed))
+      some(_) => fail OutputNotSaved.output_is_not_file
+    }
+  } catch io.Error(e) {
+    fail :output_failed(e)
   }
 }
 
