@@ -1,4 +1,5 @@
 // sigpatch IMAGE SCRIPT [--undo] --backup FILE
+// sigpatch IMAGE SCRIPT [--undo] --output FILE
 // sigpatch IMAGE SCRIPT --check
 
 must not panic
@@ -19,22 +20,26 @@ import ./undo
 data Options {
   image: cli.File,
   script: cli.File,
-  backup: cli.File?,  // save the image here first, as it is now (required, except with --check)
+  // save the image here first, as it is now (required without --output or --check)
+  backup: cli.File?,
+  output: cli.File?,  // write the result here instead, with no backup, and only read the image
   undo: Bool,         // take the script's patches out again
   check: Bool,        // only tell which of the patches are in
 }
-  where check or backup is not none, "--backup is needed",
+  where check or backup is not none or output is not none, "--backup or --output is needed",
+    output is none or (backup is none and not check), "--output can't go with --backup or --check",
     not check or (backup is none and not undo), "--check can't go with --undo or --backup"
 
 Options is cli.Cli {
-  image as "IMAGE", script as "SCRIPT", backup as "--backup FILE"
+  image as "IMAGE", script as "SCRIPT", backup as "--backup FILE", output as "--output FILE"
 }
 
-// Files are only written by `save`.
-claim never uses files except [files.read, saving.save]
+// Files are only written by `save` and `save_output`.
+claim never uses files except [files.read, saving.save, saving.save_output]
 
-// It's given the image and the backup that the command line names, and never by a check. The script
-// that it names is by then known to apply to what that image held, or with --undo, to be undone.
+// `save` is given the image and the backup that the command line names, and never by a check. The
+// script that it names is by then known to apply to what that image held, or with --undo, to be
+// undone.
 claim before saving.save(image_path, backup_path, original, changed) {
   any cli.read<Options>(_, _, _, _, _) returned options {
     not options.check
@@ -109,21 +114,31 @@ fn run(options: Options) -> u8 fails Failure | TooManySignatures {
   source = io.read(options.script.path()) catch e { fail Failure.bad_input(e.unquoted()) }
   patches = script.parse(source) catch e { fail Failure.bad_input("{options.script.text()}: {e}") }
 
-  // A check is the only kind of run that has no backup.
-  backup = options.backup else return check_script(image, layout, patches)
+  // A check is the only kind of run that has neither a backup nor an output.
+  file = (options.backup else options.output) else return check_script(image, layout, patches)
   (direction, changed) = if options.undo {
     (Direction.undo, undo_script(image, layout, patches))
   } else {
     (Direction.apply, apply_script(image, layout, patches))
   }
 
-  saving.save(options.image.path(), backup.path(), image, changed) catch e {
-    fail save_failure(e, direction, backup.text())
+  contents = if options.output is none {
+    saving.save(options.image.path(), file.path(), image, changed) catch e {
+      fail save_failure(e, direction, file.text())
+    }
+
+    direction.backed_up
+  } else {
+    saving.save_output(options.image.path(), file.path(), changed) catch e {
+      fail output_failure(e, options.image.text(), file.text())
+    }
+
+    "the result"
   }
 
   // This goes to standard error, so that losing it can't make a finished job look like a failure.
   done = "{direction.done} {patches.size.with_noun("patch", "patches")}"
-  io.print_error("sigpatch: {done}; {direction.backed_up} is in {backup.text()}")
+  io.print_error("sigpatch: {done}; {contents} is in {file.text()}")
   0
 }
 
@@ -192,6 +207,17 @@ fn save_failure(failure: saving.NotSaved, direction: Direction, backup: Str) -> 
       saved = "{direction.backed_up} is in {backup}"
       :write_failed("{saved}, but replacing the image failed: {e.unquoted()}")
     }
+  }
+}
+
+fn output_failure(failure: saving.OutputNotSaved, image: Str, output: Str) -> Failure {
+  match failure {
+    :output_is_image =>
+      :bad_input("{output}: the output can't be the image itself, so use --backup to replace it")
+    :output_is_not_file => :bad_input("{output}: the output has to be a regular file")
+    :image_is_temporary =>
+      :bad_input("{image}: that name is kept for temporary files, so rename the image")
+    :output_failed(e) => :write_failed("writing the result failed: {e.unquoted()}")
   }
 }
 

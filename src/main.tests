@@ -1,4 +1,5 @@
 // These tests run the real main on a simulated machine.
+import file_details
 import sim
 import server/scenarios {
   check_all_or_nothing, CommandResult, read_file_bytes, run_command, start_command, write_file,
@@ -241,7 +242,7 @@ test "a script that's only partly in isn't undone" with scenarios {
 test "an undo needs a backup of its own, and its report has to be printed" with scenarios {
   with_tool(() => {
     expect run_command("fw fix --backup first").exit_code == 0
-    expect run_command("fw fix --undo") == bad_input("--backup is needed (see --help)")
+    expect run_command("fw fix --undo") == bad_input("--backup or --output is needed (see --help)")
     expect run_command("fw fix --undo --backup first").exit_code == 2
     expect run_command("fw fix --undo --backup fw").exit_code == 2
     expect run_command("fw fix --undo --backup lost/old").exit_code == 3
@@ -320,6 +321,76 @@ test "a check gives 3 if its report is lost, whatever the verdict" with scenario
       process.close_output()
       expect process.wait_for_exit(1m) == 3
     }
+  })
+}
+
+test "a write-protected image is patched into another file, and that's undone into a third"
+    with scenarios {
+  with_tool(() => {
+    set_mode("fw", 0o444)
+    expect run_command("fw fix --output out") == CommandResult {
+      stdout: "shout: signature found at 0x00001c (code, address 0x00008004)\n"
+        + "digit: signature found at 0x000019 (code, address 0x00008001)\n",
+      stderr: "sigpatch: applied 2 patches; the result is in out\n",
+    }
+
+    undone = run_command("out fix --undo --output plain")
+    expect undone.exit_code == 0
+    expect undone.stderr == "sigpatch: undid 2 patches; the result is in plain\n"
+    expect read_file_bytes("out") == patched() and read_file_bytes("plain") == original()
+    expect is_untouched()
+  })
+}
+
+fn set_mode(file: Path, mode: Int) {
+  scenarios.main_host().edit_disk(disk => {
+    with Fs, Disk, FileInfo, FileControl = edit disk { file_details.chmod(file, mode) }
+  })
+}
+
+test "an output goes with neither a backup nor a check, and one of the three is needed"
+    with scenarios {
+  with_tool(() => {
+    for options in ["--backup old", "--undo --backup old", "--check", "--check --backup old"] {
+      expect run_command("fw fix --output out {options}")
+        == bad_input("--output can't go with --backup or --check (see --help)")
+    }
+
+    expect run_command("fw fix") == bad_input("--backup or --output is needed (see --help)")
+    expect run_command("--help").stdout.contains("--output FILE  write the result here")
+    expect is_untouched() and read_file_bytes("out") is none
+  })
+}
+
+test "it says why the output can't be written" with scenarios {
+  with_tool(() => {
+    draft = ".fw.08985107b541c5aa.saving~"
+    write_file(draft, original())
+    write_file("stick/locked", "older")
+    set_mode("stick/locked", 0o444)
+    cases = [
+      ("fw", "fw", 2, "fw: the output can't be the image itself, so use --backup to replace it"),
+      ("fw", "stick", 2, "stick: the output has to be a regular file"),
+      (draft, "fw", 2, "{draft}: that name is kept for temporary files, so rename the image"),
+      ("fw", "lost/out", 3, "writing the result failed: lost/out: no such file or folder"),
+      ("fw", "stick/locked", 3, "writing the result failed: stick/locked: access is denied"),
+    ]
+    for (image, output, exit_code, message) in cases {
+      outcome = run_command("{image} fix --output {output}")
+      expect outcome.exit_code == exit_code and outcome.stderr == "sigpatch: {message}\n"
+    }
+
+    expect is_untouched() and read_file_bytes(draft) == original()
+    expect read_file_bytes("stick/locked") == "older".bytes
+  })
+}
+
+test "no output is written if the report can't be" with scenarios {
+  with_tool(() => {
+    process = start_command("fw fix --output out")
+    process.close_output()
+    expect process.wait_for_exit(1m) == 3
+    expect is_untouched() and read_file_bytes("out") is none
   })
 }
 
@@ -462,6 +533,20 @@ fn expect_outcome(options: Str, image: [u8], patches: [Patch], wanted: model.Out
   }
 }
 
+// Runs the script that's there already, first to a new output and then to one that exists.
+fn expect_output(options: Str, image: [u8], wanted: model.Outcome) {
+  write_file("fw", image)
+  scenarios.remove_file("out")
+  for has_old_output in [false, true] {
+    if has_old_output { write_file("out", "older") }
+    before = read_file_bytes("out")
+    expect run_command("fw fix {options}") == wanted.printed
+    expect read_file_bytes("fw") == image
+    expect read_file_bytes("out")
+      == if wanted.printed.exit_code == 0 { wanted.image } else { before }
+  }
+}
+
 fn expect_as_modeled(split: Split, drafts: [Draft]) {
   image = image_of(sections_of(split))
   patches = List.filled_by(drafts.size, i => patch_of("p{i}", drafts[i], image))
@@ -511,9 +596,13 @@ test "matches the model as one patch slides past another" with scenarios {
 fn expect_all_as_modeled(split: Split, contents: [u8], patches: [Patch]) {
   sections = sections_of(split, contents)
   image = image_of(sections)
-  expect_outcome("--backup old", image, patches, model.run(sections, patches))
-  expect_outcome("--undo --backup old", image, patches, model.undo(sections, patches))
+  applied = model.run(sections, patches)
+  undone = model.undo(sections, patches)
+  expect_outcome("--backup old", image, patches, applied)
+  expect_outcome("--undo --backup old", image, patches, undone)
   expect_outcome("--check", image, patches, model.check(sections, patches))
+  expect_output("--output out", image, model.to_output(applied))
+  expect_output("--undo --output out", image, model.to_output(undone))
 }
 
 // A letter that the sample has already can make a signature repeat, or leave a byte as it is.

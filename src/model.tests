@@ -33,6 +33,15 @@ pub fn undo(sections: [(Str, u32, [u8])], patches: [Patch]) -> Outcome {
   )
 }
 
+// What the same run does with `--output out` in place of its backup. `image` is then for `out`.
+pub fn to_output(with_backup: Outcome) -> Outcome {
+  if with_backup.printed.exit_code != 0 { return with_backup }
+
+  (done, _) = with_backup.printed.stderr.cut(';')
+  printed = CommandResult { ..with_backup.printed, stderr: "{done}; the result is in out\n" }
+  Outcome { printed, image: with_backup.image }
+}
+
 pub fn check(sections: [(Str, u32, [u8])], patches: [Patch]) -> Outcome {
   image = image_of(sections)
   var stdout = "", words = Set<Text>()
