@@ -394,6 +394,64 @@ test "no output is written if the report can't be" with scenarios {
   })
 }
 
+test "whatever fails, the output is as it was or whole, and a second run finishes" with scenarios {
+  has_old_output = each(false, true)
+  with_tool(() => {
+    if has_old_output { write_file("out", image_of([("code", 0x8000, "one three")])) }
+    write_probe()
+    reads: List<Text> = ["out probe --backup unused", "fw probe --backup unused"]
+    check_all_or_nothing("fw fix --output out", reads: reads)
+  })
+}
+
+test "when two runs write one output, it holds the whole result of one that succeeded"
+    with scenarios {
+  run_as_written()
+  with_tool(() => {
+    if each(false, true) { write_file("out", "older") }
+    write_file("other", patch_text("other", "two", 0, "two", "TWO"))
+    operation = each(1..=50)
+    (first, second) = sim.pause_at_file_operation(
+      operation,
+      1m,
+      () => run_command("fw fix --output out"),
+      _ => run_command("fw other --output out"),
+    )
+
+    if operation == 50 { expect second is none }  // So no operation was left out.
+
+    output = read_file_bytes("out")
+    expect (first.exit_code == 0 and output == patched())
+      or (second?.exit_code == 0 and output == image_of([("code", 0x8000, "one TWO three")]))
+    expect is_untouched()
+  })
+}
+
+test "an output that was reported as written isn't lost to a run that's patching that file"
+    with scenarios {
+  run_as_written()
+  with_tool(() => {
+    write_file("out", image_of([("code", 0x8000, "just two")]))
+    write_file("other", patch_text("other", "just", 0, "j", "J"))
+    commands = ["fw fix --output out", "out other --backup old"]
+    paused = each(0, 1)
+    operation = each(1..=80)
+    (first, second) = sim.pause_at_file_operation(
+      operation,
+      1m,
+      () => run_command(commands[paused]),
+      _ => run_command(commands[1 - paused]),
+    )
+
+    if operation == 80 { expect second is none }  // So no operation was left out.
+
+    expect first.exit_code == 0 or second?.exit_code == 0
+    is_written = if paused == 0 { first.exit_code == 0 } else { second?.exit_code == 0 }
+    expect read_file_bytes("out")
+      == if is_written { patched() } else { image_of([("code", 0x8000, "Just two")]) }
+  })
+}
+
 // A controller's image, whose code has these routines.
 fn controller(routines: Str, text: Str) -> List<u8> {
   image_of([("code", 0x1000, routines.bytes), ("text", 0x2000, text.bytes)])
@@ -411,8 +469,8 @@ fn controller_fixes(names: [Str]) -> Text {
 }
 
 // Runs the tool on the controller's files, and returns what it printed on standard error.
-fn expect_run(options: Str, exit_code: u8, lines: [Text]) -> Text {
-  outcome = run_command("fw.img fix.patch {options}")
+fn expect_run(options: Str, exit_code: u8, lines: [Text], files: Str = "fw.img fix.patch") -> Text {
+  outcome = run_command("{files} {options}")
   expect outcome.exit_code == exit_code
   expect outcome.stdout == lines.map(line => "{line}\n").join("")
   outcome.stderr
@@ -483,6 +541,61 @@ test "a fix isn't undone in an image that also has an unpatched copy of the rout
       "sigpatch: the script can't be undone, so nothing was written",
     ]
     expect read_file_bytes("fw.img") == image and read_file_bytes("patched.img") is none
+  })
+}
+
+fn write_master() {
+  write_file("fw.img", controller("--Nq0<\0dNu--", "v2.1 CALIBRATOIN OK"))
+  write_file("fix.patch", controller_fixes(["timeout", "spelling"]))
+}
+
+const found_in_master: List<Text> = [
+  "timeout: signature found at 0x00002a (code, address 0x00001002)",
+  "spelling: signature found at 0x000044 (text, address 0x00002010)",
+]
+
+const pending_in_master: List<Text> = [
+  "timeout: pending at 0x00002e (code, address 0x00001006)",
+  "spelling: pending at 0x000041 (text, address 0x0000200d)",
+]
+
+test "a master is patched into a copy, and undoing that gives the master again" with scenarios {
+  with_tool(() => {
+    write_master()
+    expect expect_run("--output flash.img", 0, found_in_master).contains("flash.img")
+    found = found_in_master.map(line => line.replace("signature", "patched signature"))
+    errors = expect_run("--undo --output plain.img", 0, found, "flash.img fix.patch")
+    expect errors.contains("plain.img")
+    states = pending_in_master + ["The script can be applied."]
+    _ = expect_run("--check", 0, states, "plain.img fix.patch")
+    expect read_file_bytes("plain.img") == read_file_bytes("fw.img")
+  })
+}
+
+test "a longer file on a memory stick is replaced, and a refused run then leaves it alone"
+    with scenarios {
+  with_tool(() => {
+    write_master()
+    older = "an older build, which is longer than the new one and is no longer wanted on this "
+      + "memory stick\n"
+    write_file("stick/flash.img", older)
+    _ = expect_run("--output stick/flash.img", 0, found_in_master)
+
+    write_file(
+      "other.patch",
+      patch_text("version", "v2.", 3, "1", "2") + patch_text("valve", "VALVE", 5, "1", "2"),
+    )
+    found: List<Text> = [
+      "version: signature found at 0x000034 (text, address 0x00002000)",
+      "valve: signature not found",
+    ]
+    _ = expect_run("--output stick/flash.img", 1, found, "fw.img other.patch")
+
+    states = pending_in_master.map(line => line.replace("pending", "applied"))
+      + ["The script is already applied."]
+    _ = expect_run("--check", 4, states, "stick/flash.img fix.patch")
+    _ = expect_run("--output nowhere/flash.img", 3, found_in_master)
+    _ = expect_run("--output flash.img --backup old.img", 2, [])
   })
 }
 

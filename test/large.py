@@ -55,10 +55,20 @@ def many_patches_in_the_most_sections():
     assert outcome.returncode == 4, outcome.stdout[-500:]
     assert outcome.stdout.count(": applied at ") == len(patches)
 
+    outcome = run_again("--undo", "--output", "output")
+    assert outcome.returncode == 0, outcome.stderr[:500]
+    assert Path("output").read_bytes() == original
+    assert Path("image").read_bytes() == wanted
+
     outcome = run_again("--undo", "--backup", "patched")
     assert outcome.returncode == 0, outcome.stderr[:500]
     assert Path("image").read_bytes() == original
     assert Path("patched").read_bytes() == wanted
+
+    outcome = run_again("--output", "output")
+    assert outcome.returncode == 0, outcome.stderr[:500]
+    assert Path("output").read_bytes() == wanted
+    assert Path("image").read_bytes() == original
 
 
 def signatures_that_match_all_through_erased_flash():
@@ -121,8 +131,23 @@ def a_backup_name_that_a_huge_file_has():
     assert size_after == size and Path("image").read_bytes() == original
 
 
+def an_output_that_replaces_a_huge_file():
+    with open("disk", "wb") as disk:
+        disk.truncate(1 << 40)
+
+    outcome = run(header([3]) + b"abc", [patch("p", b"abc", 0, b"a", b"A")], "small")
+    assert outcome.returncode == 0, outcome.stderr[:500]
+    outcome = run_again("--undo", "--output", "disk")
+    with open("disk", "rb") as disk:
+        contents = disk.read(MEGABYTE)
+    Path("disk").unlink()
+    assert outcome.returncode == 0, outcome.stderr[:500]
+    assert contents == header([3]) + b"abc"
+
+
 many_patches_in_the_most_sections()
 signatures_that_match_all_through_erased_flash()
 a_signature_too_large_to_search_for()
 a_signature_that_is_only_too_large_once_patched()
 a_backup_name_that_a_huge_file_has()
+an_output_that_replaces_a_huge_file()

@@ -84,3 +84,29 @@ chmod 640 fw
 cmp "$examples/controller.img" fw
 cmp patched undone
 test "$(ls -l fw | cut -c 2-10) $(ls -l undone | cut -c 2-10)" = "rw-r----- rw-r-----"
+
+# A write-protected master is patched through a link to another folder, where no file is yet.
+mkdir stick
+cp "$examples/controller.img" master
+chmod 440 master
+ln -s stick/fw.img flash
+(umask 022 && expect_exit 0 "$PROGRAM" master "$examples/fixes.patch" --output flash)
+test -L flash
+cmp patched stick/fw.img
+test "$(ls -l master | cut -c 2-10) $(ls -l stick/fw.img | cut -c 2-10)" = "r--r----- rw-r-----"
+
+# An output that exists keeps its permissions, and the image may come from a pipe.
+chmod 705 stick/fw.img
+cat patched | expect_exit 0 "$PROGRAM" /dev/stdin "$examples/fixes.patch" --undo --output flash
+cmp master stick/fw.img
+test "$(ls -l stick/fw.img | cut -c 2-10)" = rwx---r-x
+
+# The output can't be the image, or anything but a regular file, and its folder has to exist.
+ln -s master soft
+ln master hard
+for output in master soft hard stick pipe /dev/null; do
+  expect_exit 2 "$PROGRAM" master "$examples/fixes.patch" --output "$output"
+done
+expect_exit 3 "$PROGRAM" master "$examples/fixes.patch" --output nowhere/fw.img
+cmp "$examples/controller.img" master
+test "$(ls -A stick)" = fw.img
