@@ -134,12 +134,13 @@ fn replace_image(image: Path, original: [u8], patched: [u8]) fails NotSaved {
 // Leaves the image alone. The output is renamed into place too, so it's never partial.
 pub fn save_output(image: Path, output: Path, changed: [u8]) fails OutputNotSaved {
   {
-    // There's no backup, so either of these could lose the original. A save removes what it takes
-    // for the leftover of a killed run.
+    // It would be replaced with no backup.
     if io.is_same_file(output, image) { fail OutputNotSaved.output_is_image }
-    if has_temporary_name(file_details.resolve_link(image)) {
-      fail OutputNotSaved.image_is_temporary
-    }
+
+    // Saving the output could remove the image as the leftover of a killed run. A link that only a
+    // read may follow, such as /proc/self/fd/0, is no reason to stop.
+    target = file_details.resolve_link(image) catch io.Error { reason: :denied, .. } { image }
+    if has_temporary_name(target) { fail OutputNotSaved.image_is_temporary }
 
     spare_owner_from_umask()
     match io.stat(output) {

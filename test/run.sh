@@ -101,6 +101,12 @@ cat patched | expect_exit 0 "$PROGRAM" /dev/stdin "$examples/fixes.patch" --undo
 cmp master stick/fw.img
 test "$(ls -l stick/fw.img | cut -c 2-10)" = rwx---r-x
 
+# On Linux, zsh names a pipe by a link that can be read, but that a save wouldn't follow.
+if [ -d /proc/self/fd ]; then
+  cat master | expect_exit 0 "$PROGRAM" /proc/self/fd/0 "$examples/fixes.patch" --output piped
+  cmp patched piped
+fi
+
 # The output can't be the image, or anything but a regular file, and its folder has to exist.
 ln -s master soft
 ln master hard
