@@ -43,13 +43,30 @@ claim never uses files except [files.read, saving.save, saving.save_output]
 claim before saving.save(image_path, backup_path, original, changed) {
   any cli.read<Options>(_, _, _, _, _) returned options {
     not options.check
+      and options.output is none
       and image_path == options.image.path()
       and options.backup is some(backup)
       and backup_path == backup.path()
-      and was_image_read(options, original)
-      and any script.parse(source) returned patches {
-        was_read(options.script, source) and is_as_asked(options, changed, original, patches)
-      }
+      and is_result(options, changed, original)
+  }
+}
+
+// `save_output` is given the output that the command line names, and the same result that `save`
+// would be.
+claim before saving.save_output(image_path, output_path, changed) {
+  any cli.read<Options>(_, _, _, _, _) returned options {
+    not options.check
+      and options.backup is none
+      and image_path == options.image.path()
+      and options.output is some(output)
+      and output_path == output.path()
+      and any container.parse(original) returned _ { is_result(options, changed, original) }
+  }
+}
+
+spec fn is_result(options: Options, changed: [u8], original: [u8]) -> Bool {
+  was_image_read(options, original) and any script.parse(source) returned patches {
+    was_read(options.script, source) and is_as_asked(options, changed, original, patches)
   }
 }
 
@@ -229,9 +246,10 @@ fn report_error(exit_code: u8, message: Str) -> u8 {
 fn main() -> u8 {
   // Each exit code is only given for its own reasons. So a script that can be applied or undone as
   // asked is saved, unless one of the reasons for 2 or 3 gets in the way.
-  claim result <= 4 and saving.save.calls.size <= 1
+  claim result <= 4 and saving.save.calls.size + saving.save_output.calls.size <= 1
   claim (result == 0)
     == (saving.save returned _
+      or saving.save_output returned _
       or was_checked(:applicable)
       or cli.read<Options> failed cli.Error { reason: :help, .. })
   claim (result == 4) == was_checked(:already_applied)
@@ -244,10 +262,13 @@ fn main() -> u8 {
       or (any cli.read<Options> returned options { is_input_bad(options) })
       or search.find_all failed _
       or saving.save failed (:backup_is_image | :backup_exists | :backup_is_temporary)
+      or saving.save_output failed (:output_is_image | :output_is_not_file | :image_is_temporary)
   }
 
   claim if result == 3 {
-    io.write_stdout failed _ or saving.save failed (:backup_failed(_) | :replace_failed(_))
+    io.write_stdout failed _
+      or saving.save failed (:backup_failed(_) | :replace_failed(_))
+      or saving.save_output failed :output_failed(_)
   }
 
   claim if result is 1 | 2 | 4 { saving.was_nothing_written() }

@@ -133,6 +133,46 @@ fn replace_image(image: Path, original: [u8], patched: [u8]) fails NotSaved {
 
 // Leaves the image alone. The output is renamed into place too, so it's never partial.
 pub fn save_output(image: Path, output: Path, changed: [u8]) fails OutputNotSaved {
+  claim never uses files except [files.read, Snapshot.replace_if_unchanged, replace_output]
+
+  // Each write is the result going to the output, which has been found not to be the image.
+  claim before Snapshot.replace_if_unchanged(seen, path, bytes) {
+    path == output
+      and bytes == changed
+      and seen.bytes is none
+      and io.is_same_file(output, image) returned false
+  }
+
+  claim before replace_output(path, bytes) {
+    path == output
+      and bytes == changed
+      and io.is_same_file(output, image) returned false
+      and any io.stat(seen) returned some(stat) { seen == output and stat.kind is :file }
+  }
+
+  claim if succeeds {
+    was_written(output, changed) or replace_output(output, changed) returned _
+  }
+
+  // It only gives up for the reason that it gives.
+  claim if fails :output_is_image {
+    io.is_same_file(output, image) returned true and was_nothing_written()
+  }
+
+  claim if fails :output_is_not_file {
+    was_nothing_written()
+      and any io.stat(path) returned some(stat) { path == output and stat.kind is not :file }
+  }
+
+  claim if fails :image_is_temporary {
+    was_nothing_written()
+      and (has_temporary_name(image) or any file_details.resolve_link(path) returned target {
+        path == image and has_temporary_name(target)
+      })
+  }
+
+  claim if fails :output_failed(_) { has_disk_failed() or io.save_with failed _ }
+
   {
     // It would be replaced with no backup.
     if io.is_same_file(output, image) { fail OutputNotSaved.output_is_image }
@@ -145,15 +185,22 @@ pub fn save_output(image: Path, output: Path, changed: [u8]) fails OutputNotSave
     spare_owner_from_umask()
     match io.stat(output) {
       none => Snapshot { bytes: none }.replace_if_unchanged(output, changed, backup_mode(image))
-
-      // A Snapshot would have to read the old file, which may be huge or unreadable. `io.save`
-      // would write in place under /dev or /sys.
-      some(stat) if stat.kind is :file => io.save_with(output, add => add(changed))
+      some(stat) if stat.kind is :file => replace_output(output, changed)
       some(_) => fail OutputNotSaved.output_is_not_file
     }
   } catch io.Error(e) {
     fail :output_failed(e)
   }
+}
+
+// A Snapshot would have to read the old file, which may be huge or unreadable. `io.save` would
+// write in place under /dev or /sys.
+fn replace_output(output: Path, changed: [u8]) fails io.Error {
+  claim never uses files except [io.save_with]
+  claim before io.save_with(path, _, _) { path == output }
+  claim succeeds == io.save_with returned _
+
+  io.save_with(output, add => add(changed))
 }
 
 spec fn was_written(path: Path, contents: [u8]) -> Bool {
@@ -176,7 +223,9 @@ spec fn was_synced(backup: Path) -> Bool {
 }
 
 // Not even a write that failed.
-pub spec fn was_nothing_written() -> Bool { Snapshot.replace_if_unchanged never called }
+pub spec fn was_nothing_written() -> Bool {
+  Snapshot.replace_if_unchanged never called and io.save_with never called
+}
 
 spec fn holds_something_else(backup: Path, original: [u8]) -> Bool {
   (any io.stat(path) returned some(stat) { path == backup and stat.kind is not :file })
