@@ -1,9 +1,11 @@
 # sigpatch
 
-Applies byte patches, located by signatures, to an instrument controller's firmware image. It reports where each signature was found. If the whole script applies cleanly, it writes a backup of the original and then replaces the image. Otherwise it says what's wrong, and writes nothing. It can also tell whether a script's patches are in an image, and take them out again.
+Applies byte patches, located by signatures, to an instrument controller's firmware image. It reports where each signature was found. If the whole script applies cleanly, it writes a backup of the original and then replaces the image. Otherwise it says what's wrong, and writes nothing. It can also write the result to another file, tell whether a script's patches are in an image, and take them out again.
 
     sigpatch IMAGE SCRIPT --backup FILE
     sigpatch IMAGE SCRIPT --undo --backup FILE
+    sigpatch IMAGE SCRIPT --output FILE
+    sigpatch IMAGE SCRIPT --undo --output FILE
     sigpatch IMAGE SCRIPT --check
 
 `stet build` builds it as tmp/main. To try it on a copy of the example:
@@ -18,12 +20,26 @@ Each place is an offset in the file, followed by its section and the address tha
 
 | Exit code | Meaning |
 |-|-|
-| 0 | The backup holds the image as it was, and the script was applied or undone. For a check, the script can be applied. |
+| 0 | The script was applied or undone, and the backup holds the image as it was, or the output holds the result. For a check, the script can be applied. |
 | 1 | The script doesn't apply to this image, or with `--undo`, can't be undone. For a check, neither would work. Nothing was written. |
-| 2 | The command line, the image or the script is invalid or unreadable, or the backup's name is taken. Nothing was written. |
-| 3 | The report couldn't be printed, a write failed, or the image changed during the run. The message says whether the backup was made. The image is never left partly changed, but if only the last sync failed, it's wholly changed. |
+| 2 | The command line, the image or the script is invalid or unreadable, the backup's name is taken, or the output is the image or isn't a regular file. Nothing was written. |
+| 3 | The report couldn't be printed, a write failed, or the image changed during the run. The message says whether the backup was made. The image or the output is never left partly changed, but if only the last sync failed, it's wholly changed. |
 | 4 | A check found the script already applied. |
 | 102 | Memory ran out. |
+
+## Writing to another file
+
+`--output FILE` puts the patched image in FILE, or with `--undo`, the restored one. The image is only read, so it can be write-protected, and no backup is made. It can't go with `--backup` or `--check`.
+
+    $ tmp/main examples/controller.img examples/fixes.patch --output tmp/flash.img
+    longer-timeout: signature found at 0x000044 (code, address 0x00008004)
+    spelling: signature found at 0x000075 (text, address 0x0000c019)
+    sigpatch: applied 2 patches; the result is in tmp/flash.img
+
+- **Any file that's there is replaced, with no backup of it,** even the script or an earlier backup. It keeps its permissions, and a new file gets those that a new backup would. If FILE is a symbolic link, the result goes where it leads.
+- FILE can't be the image itself, by any name, since the original would be lost. That gives 2, as does a folder or anything else that isn't a regular file.
+- If FILE is write-protected, its folder is missing or the disk is full, the exit code is 3. The result is written beside FILE and then renamed, so the folder has to be writable, with room for both.
+- A run that's refused leaves FILE as it was, or missing.
 
 ## Undoing a fix
 
@@ -46,7 +62,7 @@ If a plain run refuses a script that could be undone, it adds that the script is
 
 ## Checking for a fix
 
-`--check` only reads its two files, and can't go with `--undo` or `--backup`.
+`--check` only reads its two files, and can't go with `--undo`, `--backup` or `--output`.
 
     $ tmp/main tmp/fw-fixed.img examples/fixes.patch --check
     longer-timeout: applied at 0x000048 (code, address 0x00008008)
@@ -100,25 +116,27 @@ A run holds the image in memory, and takes about four times its size. The search
 Here the image and the script are what was read from the two files that the command line names, and the patches are what the parser made of that script. The original is the image as it was read, even for an undo.
 
 - A plain run writes no file unless each signature's bytes occur exactly once in the image, counting occurrences that overlap, each patch finds the bytes that it expects past the header, and no two patches touch the same byte.
-- What it saves as the image has each patch's new bytes, and is the same as the original in size and in every other byte.
+- What it saves as the image or the output has each patch's new bytes, and is the same as the original in size and in every other byte.
 - An undo writes no file unless the three conditions above hold. What it saves has each patch's expected bytes, and is the same as before in size, in the header and in every other byte.
 - The script applies to what an undo saves, and gives back the image that the undo was given. That's checked on every call, by applying it in memory.
 - A check never writes a file. It works out each patch's state, its place and the verdict as described above, by the same conditions as for applying and undoing.
-- The image is only replaced once the original has been saved to the file that `--backup` names, or found there already and synced to the disk. Nothing else is ever saved.
+- With `--backup`, the image is only replaced once the original has been saved to the file that `--backup` names, or found there already and synced to the disk. Nothing else is ever saved.
 - The backup is only saved on condition that its file is missing or already holds the original, and isn't the image. The image is only replaced on condition that it still holds the original.
-- A script that can be applied or undone as asked is saved, unless the command line or the image is invalid, the search gives up, the backup's name is taken or is a temporary file's, the report can't be printed or a file operation fails.
-- Exit code 0 means that the original was backed up in that way and the image was saved, that a check found that the script applies, or that `--help` was given. 4 means that a check found that it doesn't apply, but can be undone. After 1, 2 or 4, no save was even begun. 1 is only given if what was asked can't be done, or if a check finds that neither can, and 3 only if the report or a file operation failed.
+- With `--output`, only the file that it names is saved, and only after it has been found not to be the image. It's saved on condition that it's missing, or after it has been found to be a regular file. The result meets the same conditions as with `--backup`, which leave only one possible image.
+- A script that can be applied or undone as asked is saved, unless the command line or the image is invalid, the search gives up, the backup's name is taken or is a temporary file's, the output is the image or isn't a regular file, the image has a temporary file's name in a run with `--output`, the report can't be printed or a file operation fails.
+- Exit code 0 means that the original was backed up in that way and the image was saved, that the output was saved, that a check found that the script applies, or that `--help` was given. 4 means that a check found that it doesn't apply, but can be undone. After 1, 2 or 4, no save was even begun. 1 is only given if what was asked can't be done, or if a check finds that neither can, and 3 only if the report or a file operation failed.
 - The search rightly says whether each signature occurs never, once or several times, and its bytes are at each place that the search lists. For a signature that repeats, that's done by checking a quick count on every call, and searching again if the check fails.
 - No input can crash any part of the program, short of running out of memory.
 
-The proofs take the claims of Stet's libraries as given. They stop at the call that saves or syncs a file, so what that does on the disk is only tested, as is that the backup is still there at the end. They don't say that a run ends, or how soon.
+The proofs take the claims of Stet's libraries as given. They stop at the call that saves or syncs a file, so what that does on the disk is only tested, as is that the backup is still there at the end. For an output that exists already, they stop one line sooner, so it's only tested that the result's bytes are handed to that call. They don't say that a run ends, or how soon.
 
 ## What's only tested
 
 - Scripts and section tables are read as described above, valid ones are accepted, and no comment or line ending hides a patch. Of the image's format, only the header's size is proved, so it's only tested that an image which was written can be read again.
 - The search doesn't give up on a script of any ordinary size. It gives up, with exit code 2, on a signature of 5 MB.
 - A signature that repeats is counted exactly, and the places that are listed are its first four.
-- What's printed is right, including a check's lines and "already applied". Whole runs of all three kinds are compared with a plain model, in the exit code, the report, the reasons for a refusal and both files.
+- What's printed is right, including a check's lines and "already applied". Whole runs of every kind are compared with a plain model, in the exit code, the report, the reasons for a refusal and the files.
 - The backup is synced to the disk before the new image is begun. After a kill, a power cut or a failing disk, the image is the old one, or else the new one with a whole backup. On a disk with no journal, such as a FAT memory stick, a power cut during the rename can lose the image, and then the backup is what's left.
 - The conditions on each save hold on the disk, so the backup never overwrites another file or the image, and two runs at once don't lose each other's changes.
-- The image and the backup get the permissions that NOTES.md describes, for all 512 modes.
+- After a kill, a power cut or a failing disk, the output is as it was or whole, and the image is untouched. On a disk with no journal, a power cut during the rename can lose the output, and then the run has to be repeated. If two runs write one output at once, it holds the whole result of one that succeeded.
+- The image, the backup and a new output get the permissions that NOTES.md describes, for all 512 modes. An output that exists keeps its own.
