@@ -113,22 +113,40 @@ A run holds the image in memory, and takes about four times its size. The search
 
 ## What's proved
 
-Here the image and the script are what was read from the two files that the command line names, and the patches are what the parser made of that script. The original is the image as it was read, even for an undo.
+These rules are about the image and the script as they were read. "The original" is that image, even for an undo, and "the result" is the patched or restored one.
 
-- A plain run writes no file unless each signature's bytes occur exactly once in the image, counting occurrences that overlap, each patch finds the bytes that it expects past the header, and no two patches touch the same byte.
-- What it saves as the image or the output has each patch's new bytes, and is the same as the original in size and in every other byte.
-- An undo writes no file unless the three conditions above hold. What it saves has each patch's expected bytes, and is the same as before in size, in the header and in every other byte.
-- The script applies to what an undo saves, and gives back the image that the undo was given. That's checked on every call, by applying it in memory.
-- A check never writes a file. It works out each patch's state, its place and the verdict as described above, by the same conditions as for applying and undoing.
-- With `--backup`, the image is only replaced once the original has been saved to the file that `--backup` names, or found there already and synced to the disk. Nothing else is ever saved.
-- The backup is only saved on condition that its file is missing or already holds the original, and isn't the image. The image is only replaced on condition that it still holds the original.
-- With `--output`, only the file that it names is saved, and only after it has been found not to be the image. It's saved on condition that it's missing, or after it has been found to be a regular file. The result meets the same conditions as with `--backup`, which leave only one possible image.
-- A script that can be applied or undone as asked is saved, unless the command line or the image is invalid, the search gives up, the backup's name is taken or is a temporary file's, the output is the image or isn't a regular file, the image has a temporary file's name in a run with `--output`, the report can't be printed or a file operation fails.
-- Exit code 0 means that the original was backed up in that way and the image was saved, that the output was saved, that a check found that the script applies, or that `--help` was given. 4 means that a check found that it doesn't apply, but can be undone. After 1, 2 or 4, no save was even begun. 1 is only given if what was asked can't be done, or if a check finds that neither can, and 3 only if the report or a file operation failed.
-- The search rightly says whether each signature occurs never, once or several times, and its bytes are at each place that the search lists. For a signature that repeats, that's done by checking a quick count on every call, and searching again if the check fails.
-- No input can crash any part of the program, short of running out of memory.
+Applying, undoing and checking:
 
-The proofs take the claims of Stet's libraries as given. They stop at the call that saves or syncs a file, so what that does on the disk is only tested, as is that the backup is still there at the end. For an output that exists already, they stop one line sooner, so it's only tested that the result's bytes are handed to that call. They don't say that a run ends, or how soon.
+- A script is only applied if each signature occurs exactly once, counting occurrences that overlap, each patch finds the bytes that it expects past the header, and no two patches touch the same byte. Otherwise no file is written.
+- The patched image has each patch's new bytes. Its size and every other byte are the original's.
+- A script is only undone if the three conditions under "Undoing a fix" hold. Otherwise no file is written.
+- The restored image has each patch's expected bytes. Its size, its header and every other byte are the original's.
+- Applying the script to the restored image gives the original back. Every undo checks that in memory before it saves.
+- A check never writes a file. It works out each patch's state and place, and the verdict, as "Checking for a fix" describes.
+- The search rightly tells whether a signature occurs never, once or several times, and the signature is at each place that it lists.
+- No input can crash the program, short of running out of memory.
+
+Saving:
+
+- With `--backup`, the image is only replaced once the original has been saved as the backup, or found there already and synced to the disk. No other file is saved.
+- The backup is only saved if it isn't the image, and is missing or already holds the original. The image is only replaced if it still holds the original.
+- With `--output`, only the output is saved, and the result is the same as with `--backup`.
+- The output is only saved if it's missing or a regular file, and isn't the file that IMAGE names at that moment. **That doesn't protect a file that was piped in, or one that IMAGE stopped naming during the run.**
+
+Exit codes:
+
+- 0 means that the backup and the image were saved, that the output was saved, that a check found that the script can be applied, or that `--help` was given.
+- 1 is only given if the script can't be applied or undone as asked, or if a check finds that it can be neither.
+- 2 is only given if the command line, the image or the script is invalid or unreadable, the search gives up, or a file's name is refused. A backup's is refused if it's taken or is the image, and an output's if it's the image or isn't a regular file. So is a backup with the name of one of the program's hidden temporary files, or with `--output`, an image with one.
+- 3 is only given if the report can't be printed or a file operation fails, as it does if the image has changed.
+- 4 means that a check found that the script can't be applied, but can be undone.
+- After 1, 2 or 4, no save was even begun. Short of a reason for 2 or 3, a script that can be applied or undone always is.
+
+The proofs trust Stet's libraries, and don't say that a run ends, or how soon. They begin with the patches that the script's text was turned into, and end where the program asks for a file to be saved or synced. So these are only tested:
+
+- That the script's text is understood rightly, and that what's printed is right.
+- What happens on the disk. That includes that the backup is still there at the end, that `--output` leaves the image alone, and which names count as temporary.
+- That an output which exists already is given the result's bytes. For a new output, that's proved.
 
 ## What's only tested
 
@@ -137,6 +155,6 @@ The proofs take the claims of Stet's libraries as given. They stop at the call t
 - A signature that repeats is counted exactly, and the places that are listed are its first four.
 - What's printed is right, including a check's lines and "already applied". Whole runs of every kind are compared with a plain model, in the exit code, the report, the reasons for a refusal and the files.
 - The backup is synced to the disk before the new image is begun. After a kill, a power cut or a failing disk, the image is the old one, or else the new one with a whole backup. On a disk with no journal, such as a FAT memory stick, a power cut during the rename can lose the image, and then the backup is what's left.
-- The conditions on each save hold on the disk, so the backup never overwrites another file or the image, and two runs at once don't lose each other's changes.
+- The conditions on each save hold on the disk, so the backup never overwrites another file or the image, and two runs that patch one image at once don't lose each other's changes.
 - After a kill, a power cut or a failing disk, the output is as it was or whole, and the image is untouched. On a disk with no journal, a power cut during the rename can lose the output, and then the run has to be repeated. If two runs write one output at once, it holds the whole result of one that succeeded.
 - The image, the backup and a new output get the permissions that NOTES.md describes, for all 512 modes. An output that exists keeps its own.
