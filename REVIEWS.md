@@ -45,3 +45,47 @@ Each of these was tried. README.md, NOTES.md or the ticket names or allows it, b
 - A 4 GB image (9 s, 8 GB of memory), 65,535 sections, 100,000 patches, a 4 MB patch, and long signatures that nearly match all through the padding.
 
 Not tried: a real FAT memory stick, or a real power cut.
+
+## 2027-01-07, a second look at the same code
+One bug, which can lose the image, but only under an unlikely name. This review looked where the one above didn't, mostly at `--backup`. `fw` and `p` are as above.
+
+### Bug
+**With `--backup`, an image that has the backup's hidden name is deleted before the backup is written. If the backup then fails, no copy is left, and the message says that the image is unchanged.**
+
+    mv fw .b.af63df4c8601f1a5.saving~
+    (ulimit -f 0; sigpatch .b.af63df4c8601f1a5.saving~ p --backup b) 2>&1 | cat
+
+A run with `--backup b` that's killed before its first rename leaves a whole image under that name, so a technician might come to use it. `ulimit -f 0` stands in for a full disk.
+
+- Right: the image is still there, as it was. SPEC.md and rule 5 have the backup complete before the image is replaced, and README.md says that after a failing disk the image is the old one, or the new one with a whole backup. With `--output b`, the same image is refused with 2, and kept.
+- Seen: exit code 3 and "the backup failed, so the image is unchanged", but neither the image nor `b` exists. An injected "disk is full" does the same, and a kill at the first write leaves only an empty file.
+- With no fault at all, `b` is written, but the image is gone and no patched one is made. The exit code is 3, with "it has changed since it was read". It's the same with `--undo`, or through a link to that name.
+
+### For the owner to decide
+Each of these was tried, and none is in the list above.
+
+1. **A second run can patch a second place,** with exit code 0 both times. Take the contents `66 0a 66 0a 4e 71`, and a patch with the signature `66 0a 4e 71` that turns its `66 0a` into `4e 71`. That makes a new match two bytes earlier, so `--check` then says "pending" and "can be applied", and another run changes those bytes too.
+2. **`--undo` can change an image that never had the fix.** Take a patch whose signature is just the bytes that it replaces, `66 0a` to `4e 71`. On the unrelated contents `11 22 4e 71 33 44`, `--check` says "already applied", and `--undo` writes `66 0a` there, with 0. Only the new bytes identify such a fix.
+3. **A comment can hide the patches after it,** with exit code 0. If the last 150 bytes of `p` are zeros, as a damaged copy's might be, one patch of the two is applied, since the zeros begin in a comment. A comment also runs on past a Unicode line separator, U+2028.
+4. **The backup isn't looked at again once it's written.** In each of these cases a run gives 0 and says that the original is in its backup, but it isn't.
+   - The backup is removed while the new image is being written.
+   - The image is a link, and is pointed at the backup during the run. The backup gets patched.
+   - `sigpatch x p --backup y` and `sigpatch y q --backup x` run at once, on equal copies. Both get patched.
+5. **Another program's late change to the image is lost,** with 0, though NOTES.md says that a changed image isn't replaced. That takes a write in the instant before the rename, which was held open here by delaying that call. A `chmod 400` while the new image is being written is undone too.
+6. **Who may use the files can change, with no warning.** A colleague's writable image or output becomes the user's own. A new backup or output doesn't get the image's access list, so an image that only its owner and one named user could read gives copies that the whole group can. An existing backup of mode 666 keeps that mode, though the image has 600.
+7. **The next run doesn't always clear up after a killed one,** as NOTES.md says it does. If the hidden file is another user's and unreadable, as after a run under sudo, the exit code is 3. On a disk with no locks (simulated), the run was still waiting after 25 s. Both say what to remove.
+8. **Smaller surprises.**
+   - A writable image or output of mode 664 isn't replaced if the user isn't in its group. The exit code is 3.
+   - If `--output` or `--backup` is given twice, the first is ignored.
+   - A wrong file is read whole before it's refused. One of 6 GB takes 3 s, and one of 1 TB gives 102, and not 2.
+   - `--help` to a full disk gives 101, which README.md doesn't list.
+
+### Tried, and found right
+- 4,695 runs with an error or Ctrl-C injected at each file call in turn, for new, existing, write-protected and linked backups, undos, leftovers and outputs. No file was partial, no image was replaced without its backup, and a second run finished the job. Failing to open or examine the folder for the last sync gives 3 with the file replaced, as that sync's own failure does.
+- 20,000 schedules of two runs, each paused at every file call in turn, that share an image, a backup or an output. No change that was reported as done was lost.
+- Disks that refuse modes, attributes, locks or a folder's sync, simulated by injected errors. Limits on memory, open files, file size and threads.
+- 200,000 report lines against a separate model, with up to 7,000 signatures that mostly repeat, sizes on both sides of the search's batches, and empty sections.
+- Real machine code of 61 MB with up to 12,000 patches, nested and overlapping signatures, patches in padding, and 200,000 patches on one signature. The slowest was a check of 100,000 patches in 64 MB, at 9 s.
+- Closed, full, slow and redirected standard streams, a script from a terminal or a slow pipe, odd options, `..` through linked folders, write-only folders and a deleted working folder.
+
+Not tried: a real FAT stick, network disk or power cut.
