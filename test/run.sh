@@ -116,3 +116,18 @@ done
 expect_exit 3 "$PROGRAM" master "$examples/fixes.patch" --output nowhere/fw.img
 cmp "$examples/controller.img" master
 test "$(ls -A stick)" = fw.img
+
+# A save wouldn't follow another user's link in a shared folder, but reading through one is no cause
+# for a warning. Only root can give a link away, and some systems won't follow it even to read.
+mkdir -m 1777 shared
+cp master shared/master
+cp "$examples/fixes.patch" shared/fixes
+ln -s master shared/image
+ln -s fixes shared/script
+if chown -h 1234 shared/image shared/script 2> err && cmp -s shared/image master; then
+  expect_exit 0 "$PROGRAM" shared/image shared/script --output copy
+  echo "sigpatch: applied 2 patches; the result is in copy" | diff - err
+  cmp patched copy
+  expect_exit 0 "$PROGRAM" copy shared/script --undo --backup copy.old
+  echo "sigpatch: undid 2 patches; the patched image is in copy.old" | diff - err
+fi
