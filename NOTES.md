@@ -37,6 +37,6 @@
 - An image that the user may not write, or that's a pipe, isn't replaced. Its backup has been written by then, and stays.
 - If the report can't be printed, nothing is written.
 - If the output isn't a regular file, or is the image by any name, even a hard link, nothing is written and the exit code is 2. As with the backup's name, that's only looked at once the report is printed and the script is known to fit.
-- With `--output`, the image can't have one of the hidden names above, or be a link to one, since saving the output could remove it. That gives 2. A link that a save wouldn't follow, such as one in /proc, is judged by its own name.
+- With `--output`, the image can't have one of the hidden names above, or be a link to one, since saving the output could remove it. That gives 2.
 - A new output gets the permissions that a new backup would, and one that exists keeps its own, as the image does. If it's a symbolic link, the result goes where it leads, even if no file is there yet.
 - An output that exists is replaced without being read. If another run is creating it or patching it at that moment, this one may give 3 and leave it to that run.

@@ -111,6 +111,23 @@ fn has_temporary_name(file: Path) -> Bool {
   file.name() is some(name) and file_trees.is_unfinished(name.bytes)
 }
 
+// This follows links as a read does. `resolve_link` follows them as a save does, and so stops at
+// /dev/stdin, and warns of a denied write at a link that's fine to read through.
+fn leads_to_temporary(file: Path) -> Bool fails io.Error {
+  // The file has the name that it's given, and may be too deep to have a real path.
+  if file_details.metadata(file, follow: false)?.kind is not some(:link) {
+    return has_temporary_name(file)
+  }
+
+  // A link to a pipe has no real path.
+  path = io.real_path(file) catch io.Error { reason: :missing, .. } { return false }
+  ends_in_temporary_name(path.bytes)
+}
+
+fn ends_in_temporary_name(path: [u8]) -> Bool {
+  file_trees.is_unfinished(path.cut_last('/').1 else path)
+}
+
 // A private image gets a private backup. Its owner can always read it, and write it again.
 fn backup_mode(image: Path) -> Int fails io.Error {
   metadata = file_details.metadata(image, follow: true) else fail io.error(image, :missing)
@@ -166,8 +183,8 @@ pub fn save_output(image: Path, output: Path, changed: [u8]) fails OutputNotSave
 
   claim if fails :image_is_temporary {
     was_nothing_written()
-      and (has_temporary_name(image) or any file_details.resolve_link(path) returned target {
-        path == image and has_temporary_name(target)
+      and (has_temporary_name(image) or any io.real_path(path) returned target {
+        path == image and ends_in_temporary_name(target.bytes)
       })
   }
 
@@ -177,10 +194,8 @@ pub fn save_output(image: Path, output: Path, changed: [u8]) fails OutputNotSave
     // It would be replaced with no backup.
     if io.is_same_file(output, image) { fail OutputNotSaved.output_is_image }
 
-    // Saving the output could remove the image as the leftover of a killed run. A link that only a
-    // read may follow, such as /proc/self/fd/0, is no reason to stop.
-    target = file_details.resolve_link(image) catch io.Error { reason: :denied, .. } { image }
-    if has_temporary_name(target) { fail OutputNotSaved.image_is_temporary }
+    // Saving the output could remove the image as the leftover of a killed run.
+    if leads_to_temporary(image) { fail OutputNotSaved.image_is_temporary }
 
     spare_owner_from_umask()
     match io.stat(output) {
@@ -238,6 +253,7 @@ spec fn holds_something_else(backup: Path, original: [u8]) -> Bool {
 spec fn has_disk_failed() -> Bool {
   io.is_same_file failed _
     or io.stat failed _
+    or io.real_path failed _
     or file_details.resolve_link failed _
     or file_changes.snapshot failed _
     or file_details.metadata failed _

@@ -131,3 +131,11 @@ if chown -h 1234 shared/image shared/script 2> err && cmp -s shared/image master
   expect_exit 0 "$PROGRAM" copy shared/script --undo --backup copy.old
   echo "sigpatch: undid 2 patches; the patched image is in copy.old" | diff - err
 fi
+
+# A killed run's leftover isn't removed if it's the image, even by way of standard input.
+leftover=.o.af63e24c8601f6be.saving~
+cp master $leftover
+expect_exit 2 "$PROGRAM" /dev/stdin "$examples/fixes.patch" --output o < $leftover
+grep -q "kept for temporary files" err
+cmp master $leftover
+test ! -e o
