@@ -302,13 +302,15 @@ test "a check goes with no other option, and needs good input" with scenarios {
   })
 }
 
+fn changes_tried() -> Int { scenarios.main_host().edit_disk(disk => disk.changes_tried) }
+
 test "a check doesn't even try to change the disk" with scenarios {
   with_tool(() => {
     for (image, exit_code) in [(original(), 0), (patched(), 4), (image_of([]), 1)] {
       write_file("fw", image)
-      changes = scenarios.main_host().edit_disk(disk => disk.changes_tried)
+      changes = changes_tried()
       expect run_command("fw fix --check").exit_code == exit_code
-      expect scenarios.main_host().edit_disk(disk => disk.changes_tried) == changes
+      expect changes_tried() == changes
     }
   })
 }
@@ -596,6 +598,45 @@ test "a longer file on a memory stick is replaced, and a refused run then leaves
     _ = expect_run("--check", 4, states, "stick/flash.img fix.patch")
     _ = expect_run("--output nowhere/flash.img", 3, found_in_master)
     _ = expect_run("--output flash.img --backup old.img", 2, [])
+  })
+}
+
+// Checks that the run is refused after its report, and doesn't even try to change the disk.
+fn expect_refused(files: Str, options: Str, message: Str) {
+  changes = changes_tried()
+  expect expect_run(options, 2, found_in_master, files) == "sigpatch: {message}\n"
+  expect changes_tried() == changes
+}
+
+fn copy_file(from: Str, to: Str) {
+  write_file(to, read_file_bytes(from) else panic("no {from}"))
+}
+
+test "a run that writes refuses a file with a hidden name, and a check reads it" with scenarios {
+  with_tool(() => {
+    write_master()
+    image = ".b.af63df4c8601f1a5.saving~"
+    script = ".o.af63e24c8601f6be.saving~"
+    new = ".fw.08985107b541c5aa.saving~"
+    copy_file("fw.img", image)
+    copy_file("fix.patch", script)
+    cases = [
+      ("{image} fix.patch", "--backup b", image, "rename the image"),
+      ("{image} fix.patch", "--output b", image, "rename the image"),
+      ("fw.img {script}", "--backup o", script, "rename the script"),
+      ("fw.img {script}", "--output o", script, "rename the script"),
+      ("fw.img fix.patch", "--backup {new}", new, "choose another for the backup"),
+      ("fw.img fix.patch", "--output {new}", new, "choose another for the output"),
+    ]
+    for (files, options, name, advice) in cases {
+      expect_refused(files, options, "{name}: that name is kept for temporary files, so {advice}")
+    }
+
+    states = pending_in_master + ["The script can be applied."]
+    expect expect_run("--check", 0, states, "{image} {script}") == ""
+
+    // Names are only looked at if the script fits.
+    expect run_command("{image} {script} --undo --output {new}").exit_code == 1
   })
 }
 

@@ -132,10 +132,21 @@ if chown -h 1234 shared/image shared/script 2> err && cmp -s shared/image master
   echo "sigpatch: undid 2 patches; the patched image is in copy.old" | diff - err
 fi
 
-# A killed run's leftover isn't removed if it's the image, even by way of standard input.
+# A killed run's leftover isn't removed if it's the image or the script, even by way of a stream.
 leftover=.o.af63e24c8601f6be.saving~
-cp master $leftover
-expect_exit 2 "$PROGRAM" /dev/stdin "$examples/fixes.patch" --output o < $leftover
-grep -q "kept for temporary files" err
-cmp master $leftover
-test ! -e o
+expect_kept() {
+  cp "$1" $leftover
+  expect_exit 2 "$PROGRAM" "$2" "$3" "$4" o < $leftover
+  grep -q "kept for temporary files" err
+  test "$(wc -l < err)" -eq 1
+  cmp "$1" $leftover
+  test ! -e o
+}
+
+cp "$examples/fixes.patch" fixes
+for option in --output --backup; do
+  for stream in /dev/stdin /dev/fd/0; do
+    expect_kept master $stream fixes $option
+    expect_kept fixes fw $stream $option
+  done
+done
