@@ -30,13 +30,12 @@
 - If only the patched signatures are too large to search for, the script is still applied, and a check still says that it can be. Where it doesn't apply, a plain run gives 1, without "already applied", and a check gives 2. An undo always gives 2.
 - No checksum is kept, so if an image has one in a section, the script has to patch it too.
 - If the backup's name already holds exactly the original, as after an interrupted run, the run goes on, even if that file is write-protected. If it holds anything else, isn't a regular file, or is the image by another name, nothing is written.
-- Each file is first written under a hidden name, such as `.fw.08985107b541c5aa.saving~`, which a killed run may leave behind and the next one removes. So the backup can't have such a name, or be a link to one.
+- Each file is first written under a hidden name, such as `.fw.08985107b541c5aa.saving~`, which a killed run may leave behind and the next one removes. So a run that writes refuses an image, a script, a backup or an output that has such a name or leads to one, ahead of any other objection to its files' names. In a chain of links, it looks at the first two names and the last. The links between are in no danger, since no save removes a link.
 - If the image changes between being read and being replaced, it isn't replaced. The backup that was written by then stays.
 - If `--backup` names a symbolic link, the backup goes where it leads, even if no file is there yet.
 - The image keeps its permissions to read, write and execute. Set-user-ID and set-group-ID are dropped, as when a user edits a file. A new backup gets the image's, less the umask and execute bits, and its owner can always read and write it. It gets the group of any new file, and not the image's.
 - An image that the user may not write, or that's a pipe, isn't replaced. Its backup has been written by then, and stays.
 - If the report can't be printed, nothing is written.
 - If the output isn't a regular file, or is the image by any name, even a hard link, nothing is written and the exit code is 2. As with the backup's name, that's only looked at once the report is printed and the script is known to fit.
-- With `--output`, the image can't have one of the hidden names above, or be a link to one, since saving the output could remove it. That gives 2.
 - A new output gets the permissions that a new backup would, and one that exists keeps its own, as the image does. If it's a symbolic link, the result goes where it leads, even if no file is there yet.
 - An output that exists is replaced without being read. If another run is creating it or patching it at that moment, this one may give 3 and leave it to that run.

@@ -37,27 +37,28 @@ Options is cli.Cli {
 // Files are only written by `save` and `save_output`.
 claim never uses files except [files.read, saving.save, saving.save_output]
 
-// `save` is given the image and the backup that the command line names, and never by a check. The
-// script that it names is by then known to apply to what that image held, or with --undo, to be
-// undone.
-claim before saving.save(image_path, backup_path, original, changed) {
+// `save` is given the files that the command line names, and never by a check. The script is by
+// then known to apply to what the image held, or with --undo, to be undone.
+claim before saving.save(image_path, script_path, backup_path, original, changed) {
   any cli.read<Options>(_, _, _, _, _) returned options {
     not options.check
       and options.output is none
       and image_path == options.image.path()
+      and script_path == options.script.path()
       and options.backup is some(backup)
       and backup_path == backup.path()
       and is_result(options, changed, original)
   }
 }
 
-// `save_output` is given the output that the command line names, and the same result that `save`
+// `save_output` is given the files that the command line names, and the same result that `save`
 // would be.
-claim before saving.save_output(image_path, output_path, changed) {
+claim before saving.save_output(image_path, script_path, output_path, changed) {
   any cli.read<Options>(_, _, _, _, _) returned options {
     not options.check
       and options.backup is none
       and image_path == options.image.path()
+      and script_path == options.script.path()
       and options.output is some(output)
       and output_path == output.path()
       and any container.parse(original) returned _ { is_result(options, changed, original) }
@@ -140,14 +141,14 @@ fn run(options: Options) -> u8 fails Failure | TooManySignatures {
   }
 
   contents = if options.output is none {
-    saving.save(options.image.path(), file.path(), image, changed) catch e {
-      fail save_failure(e, direction, file.text())
+    saving.save(options.image.path(), options.script.path(), file.path(), image, changed) catch e {
+      fail save_failure(e, options, direction, file.text())
     }
 
     direction.backed_up
   } else {
-    saving.save_output(options.image.path(), file.path(), changed) catch e {
-      fail output_failure(e, options.image.text(), file.text())
+    saving.save_output(options.image.path(), options.script.path(), file.path(), changed) catch e {
+      fail output_failure(e, options, file.text())
     }
 
     "the result"
@@ -210,14 +211,17 @@ fn print_report(text: Str) fails Failure {
   }
 }
 
-fn save_failure(failure: saving.NotSaved, direction: Direction, backup: Str) -> Failure {
+fn save_failure(
+  failure: saving.NotSaved,
+  options: Options,
+  direction: Direction,
+  backup: Str,
+) -> Failure {
   match failure {
     :backup_is_image => :bad_input("{backup}: the backup can't be the image itself")
     :backup_exists =>
       :bad_input("{backup}: it exists already, so choose another name for the backup")
-    :backup_is_temporary => :bad_input(
-      "{backup}: that name is kept for temporary files, so choose another for the backup"
-    )
+    :name_is_temporary(role) => temporary_failure(role, options, backup)
     :backup_failed(e) =>
       :write_failed("the backup failed, so the image is unchanged: {e.unquoted()}")
     :replace_failed(e) => {
@@ -227,15 +231,25 @@ fn save_failure(failure: saving.NotSaved, direction: Direction, backup: Str) -> 
   }
 }
 
-fn output_failure(failure: saving.OutputNotSaved, image: Str, output: Str) -> Failure {
+fn output_failure(failure: saving.OutputNotSaved, options: Options, output: Str) -> Failure {
   match failure {
     :output_is_image =>
       :bad_input("{output}: the output can't be the image itself, so use --backup to replace it")
     :output_is_not_file => :bad_input("{output}: the output has to be a regular file")
-    :image_is_temporary =>
-      :bad_input("{image}: that name is kept for temporary files, so rename the image")
+    :name_is_temporary(role) => temporary_failure(role, options, output)
     :output_failed(e) => :write_failed("writing the result failed: {e.unquoted()}")
   }
+}
+
+fn temporary_failure(role: saving.Role, options: Options, target: Str) -> Failure {
+  (name, advice) = match role {
+    :image => (options.image.text(), "rename the image")
+    :script => (options.script.text(), "rename the script")
+    :target if options.output is none => (target, "choose another for the backup")
+    :target => (target, "choose another for the output")
+  }
+
+  :bad_input("{name}: that name is kept for temporary files, so {advice}")
 }
 
 // Prints the message on standard error, with any control characters escaped, and returns the code.
@@ -261,8 +275,8 @@ fn main() -> u8 {
     cli.read<Options> failed _
       or (any cli.read<Options> returned options { is_input_bad(options) })
       or search.find_all failed _
-      or saving.save failed (:backup_is_image | :backup_exists | :backup_is_temporary)
-      or saving.save_output failed (:output_is_image | :output_is_not_file | :image_is_temporary)
+      or saving.save failed (:backup_is_image | :backup_exists | :name_is_temporary(_))
+      or saving.save_output failed (:output_is_image | :output_is_not_file | :name_is_temporary(_))
   }
 
   claim if result == 3 {

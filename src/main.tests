@@ -685,6 +685,16 @@ fn name_for(file: Str, way: Way, alias: Str) -> Text {
   alias
 }
 
+// Unlike `read_file_bytes`, this follows links.
+fn contents_at(name: Str) -> List<u8>? {
+  scenarios.main_host().edit_disk(disk => {
+    with Fs, Disk, FileInfo, FileControl = edit disk {
+      file = io.open("./{name}") catch io.Error { reason: :missing, .. } { return none }
+      file.read_exact(0, file.size())
+    }
+  })
+}
+
 // Runs the tool on files with these names, and checks that none of them is harmed.
 fn expect_no_loss(files: (Str, Str, Str), ways: (Way, Way), option: Str, fix: [u8]) {
   write_file(files.0, original())
@@ -696,8 +706,8 @@ fn expect_no_loss(files: (Str, Str, Str), ways: (Way, Way), option: Str, fix: [u
   exit_code = run_command("{image} {script} {option} {target}").exit_code
   if files == ("fw", "fix", "to") { expect exit_code == 0 }  // So not everything is refused.
   is_replaced = exit_code == 0 and option == "--backup"
-  expect read_file_bytes(script) == fix
-  expect read_file_bytes(image) == if is_replaced { patched() } else { original() }
+  expect contents_at(script) == fix
+  expect contents_at(image) == if is_replaced { patched() } else { original() }
   if exit_code != 0 { return }
 
   // What it saved outlasts later runs that write other files.
@@ -707,7 +717,7 @@ fn expect_no_loss(files: (Str, Str, Str), ways: (Way, Way), option: Str, fix: [u
     expect run_command("later later-fix --output {other}").exit_code == 0
   }
 
-  expect read_file_bytes(target) == if is_replaced { original() } else { patched() }
+  expect contents_at(target) == if is_replaced { original() } else { patched() }
 }
 
 test "whichever of a run's own names its files have, none of them is lost" with scenarios {

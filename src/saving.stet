@@ -6,21 +6,24 @@ import file_trees
 import io
 import unix { ProcessControl }
 
+// One of a run's files. The target is its backup or its output.
+pub type Role = image | script | target
+
 pub type NotSaved =
   | backup_is_image
   | backup_exists
-  | backup_is_temporary
+  | name_is_temporary(Role)
   | backup_failed(io.Error)
   | replace_failed(io.Error)
 
 pub type OutputNotSaved =
   | output_is_image
   | output_is_not_file
-  | image_is_temporary
+  | name_is_temporary(Role)
   | output_failed(io.Error)
 
 // Each file is written under a temporary name, synced and then renamed, so neither is ever partial.
-pub fn save(image: Path, backup: Path, original: [u8], patched: [u8]) fails NotSaved {
+pub fn save(image: Path, script: Path, backup: Path, original: [u8], patched: [u8]) fails NotSaved {
   claim never uses files except [files.read, Snapshot.replace_if_unchanged, io.sync, io.sync_parent]
 
   // Each write is the original going to the backup, or else comes after the backup is on the disk.
@@ -31,6 +34,8 @@ pub fn save(image: Path, backup: Path, original: [u8], patched: [u8]) fails NotS
     io.is_same_file(backup, image) returned false
       and (is_backup or (is_image and is_backed_up(backup, original)))
   }
+
+  claim before Snapshot.replace_if_unchanged { are_names_ordinary(image, script, backup) }
 
   // Whatever has the backup's name, no more of it is read than the original's size.
   claim before io.read(_, max_bytes) { max_bytes <= original.size }
@@ -48,10 +53,8 @@ pub fn save(image: Path, backup: Path, original: [u8], patched: [u8]) fails NotS
     holds_something_else(backup, original) and was_nothing_written()
   }
 
-  claim if fails :backup_is_temporary {
-    was_nothing_written() and any file_details.resolve_link(path) returned target {
-      path == backup and has_temporary_name(target)
-    }
+  claim if fails :name_is_temporary(_) {
+    was_nothing_written() and [image, script, backup].any(file => was_found_temporary(file))
   }
 
   claim if fails :backup_failed(_) {
@@ -61,6 +64,9 @@ pub fn save(image: Path, backup: Path, original: [u8], patched: [u8]) fails NotS
   claim if fails :replace_failed(_) {
     is_backed_up(backup, original) and Snapshot.replace_if_unchanged(path: image) failed _
   }
+
+  temporary = find_temporary(image, script, backup) catch e { fail :backup_failed(e) }
+  if temporary is some(role) { fail :name_is_temporary(role) }
 
   write_backup(backup, original, image)
   replace_image(image, original, patched)
@@ -74,12 +80,9 @@ fn write_backup(backup: Path, original: [u8], image: Path) fails NotSaved {
     // Reading a named pipe would wait forever.
     if io.stat(backup) is some(stat) and stat.kind is not :file { fail NotSaved.backup_exists }
 
-    // Saving the image, or any later save, could remove it as the leftover of a killed run.
-    target = file_details.resolve_link(backup)
-    if has_temporary_name(target) { fail NotSaved.backup_is_temporary }
-
     // An interrupted run may have left this very backup. It's written again, since that run may not
     // have synced it.
+    target = file_details.resolve_link(backup)
     existing = missing_or_original(backup, original)
     spare_owner_from_umask()
     mode = backup_mode(image)
@@ -107,21 +110,41 @@ fn missing_or_original(backup: Path, original: [u8]) -> Snapshot fails NotSaved 
   existing
 }
 
-fn has_temporary_name(file: Path) -> Bool {
-  file.name() is some(name) and file_trees.is_unfinished(name.bytes)
+// This save or a later one would remove a file with a temporary name, as a killed run's leftover.
+fn find_temporary(image: Path, script: Path, target: Path) -> Role? fails io.Error {
+  if is_temporary(image) { return :image }
+  if is_temporary(script) { return :script }
+  if is_temporary(target) or would_create_temporary(target) { return :target }
+  none
 }
 
 // This follows links as a read does. `resolve_link` follows them as a save does, and so stops at
 // /dev/stdin, and warns of a denied write at a link that's fine to read through.
-fn leads_to_temporary(file: Path) -> Bool fails io.Error {
-  // The file has the name that it's given, and may be too deep to have a real path.
-  if file_details.metadata(file, follow: false)?.kind is not some(:link) {
-    return has_temporary_name(file)
-  }
+fn is_temporary(file: Path) -> Bool fails io.Error {
+  if has_temporary_name(file) { return true }
 
-  // A link to a pipe has no real path.
-  path = io.real_path(file) catch io.Error { reason: :missing, .. } { return false }
-  ends_in_temporary_name(path.bytes)
+  // Any other file has no name but that one, and may be too deep to have a real path.
+  if file_details.metadata(file, follow: false)?.kind is not some(:link) { return false }
+
+  // The limits hide a link's text in /proc, and any links further on. No save removes a link.
+  next = file_details.link_target(file) catch io.Error { reason: :denied, .. } { [] }
+  if ends_in_temporary_name(next) { return true }
+
+  // A link to a pipe, or to nothing, has no real path.
+  last = io.real_path(file) catch io.Error { reason: :missing, .. } { return false }
+  ends_in_temporary_name(last.bytes)
+}
+
+fn would_create_temporary(target: Path) -> Bool fails io.Error {
+  if io.stat(target) is not none { return false }
+
+  // If a save wouldn't follow the link, it fails too, and says why.
+  file = file_details.resolve_link(target) catch io.Error { reason: :denied, .. } { return false }
+  has_temporary_name(file)
+}
+
+fn has_temporary_name(file: Path) -> Bool {
+  file.name() is some(name) and file_trees.is_unfinished(name.bytes)
 }
 
 fn ends_in_temporary_name(path: [u8]) -> Bool {
@@ -149,7 +172,7 @@ fn replace_image(image: Path, original: [u8], patched: [u8]) fails NotSaved {
 }
 
 // Leaves the image alone. The output is renamed into place too, so it's never partial.
-pub fn save_output(image: Path, output: Path, changed: [u8]) fails OutputNotSaved {
+pub fn save_output(image: Path, script: Path, output: Path, changed: [u8]) fails OutputNotSaved {
   claim never uses files except [files.read, Snapshot.replace_if_unchanged, replace_output]
 
   // Each write is the result going to the output, which has been found not to be the image.
@@ -158,12 +181,14 @@ pub fn save_output(image: Path, output: Path, changed: [u8]) fails OutputNotSave
       and bytes == changed
       and seen.bytes is none
       and io.is_same_file(output, image) returned false
+      and are_names_ordinary(image, script, output)
   }
 
   claim before replace_output(path, bytes) {
     path == output
       and bytes == changed
       and io.is_same_file(output, image) returned false
+      and are_names_ordinary(image, script, output)
       and any io.stat(seen) returned some(stat) { seen == output and stat.kind is :file }
   }
 
@@ -181,21 +206,19 @@ pub fn save_output(image: Path, output: Path, changed: [u8]) fails OutputNotSave
       and any io.stat(path) returned some(stat) { path == output and stat.kind is not :file }
   }
 
-  claim if fails :image_is_temporary {
-    was_nothing_written()
-      and (has_temporary_name(image) or any io.real_path(path) returned target {
-        path == image and ends_in_temporary_name(target.bytes)
-      })
+  claim if fails :name_is_temporary(_) {
+    was_nothing_written() and [image, script, output].any(file => was_found_temporary(file))
   }
 
   claim if fails :output_failed(_) { has_disk_failed() or io.save_with failed _ }
 
   {
+    if find_temporary(image, script, output) is some(role) {
+      fail OutputNotSaved.name_is_temporary(role)
+    }
+
     // It would be replaced with no backup.
     if io.is_same_file(output, image) { fail OutputNotSaved.output_is_image }
-
-    // Saving the output could remove the image as the leftover of a killed run.
-    if leads_to_temporary(image) { fail OutputNotSaved.image_is_temporary }
 
     spare_owner_from_umask()
     match io.stat(output) {
@@ -237,6 +260,30 @@ spec fn was_synced(backup: Path) -> Bool {
   }
 }
 
+spec fn are_names_ordinary(image: Path, script: Path, target: Path) -> Bool {
+  is_ordinary(image)
+    and is_ordinary(script)
+    and is_ordinary(target)
+    and would_create_temporary(target) returned false
+}
+
+spec fn is_ordinary(file: Path) -> Bool {
+  not has_temporary_name(file) and is_temporary(file) returned false
+}
+
+spec fn was_found_temporary(file: Path) -> Bool {
+  has_temporary_name(file)
+    or (any file_details.link_target(path) returned next {
+      path == file and ends_in_temporary_name(next)
+    })
+    or (any io.real_path(path) returned last {
+      path == file and ends_in_temporary_name(last.bytes)
+    })
+    or any file_details.resolve_link(path) returned last {
+      path == file and has_temporary_name(last)
+    }
+}
+
 // Not even a write that failed.
 pub spec fn was_nothing_written() -> Bool {
   Snapshot.replace_if_unchanged never called and io.save_with never called
@@ -254,6 +301,7 @@ spec fn has_disk_failed() -> Bool {
   io.is_same_file failed _
     or io.stat failed _
     or io.real_path failed _
+    or file_details.link_target failed _
     or file_details.resolve_link failed _
     or file_changes.snapshot failed _
     or file_details.metadata failed _

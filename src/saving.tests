@@ -10,7 +10,7 @@ fn disk_with_image() -> FakeDisk {
 with Fs, Disk, Disks, FileInfo, FileControl = disk_with_image(),
   Process, ProcessControl = FakeProcess {}
 
-fn save_new_image() { save("fw", "backup", "old", "new") }
+fn save_new_image() { save("fw", "fix", "backup", "old", "new") }
 
 fn contents(name: Str) -> Text? { Fs.files.get(name)?.utf8_lossy() }
 
@@ -92,7 +92,7 @@ test "any readable copy of the original will do as the backup, and then outlasts
   file_details.chmod("archive", each(0o555, 0o755))
   backup: Path = if each(true, false) { "link" } else { "archive/fw" }
 
-  save("fw", backup, "old", "new")
+  save("fw", "fix", backup, "old", "new")
   expect mode_of("archive/fw") == mode
   Disk.restart(each(0..3))
   expect contents("archive/fw") == "old" and contents("fw") == "new"
@@ -109,14 +109,14 @@ test "if a read-only backup can't be synced, the image is left alone" {
 test "a new backup that may not be written stops the save" {
   io.make_folders("archive")
   file_details.chmod("archive", 0o555)
-  expect save("fw", "archive/fw", "old", "new") fails :backup_failed(_)
+  expect save("fw", "fix", "archive/fw", "old", "new") fails :backup_failed(_)
   expect contents("fw") == "old"
 }
 
 test "the image can't be its own backup, by any name" {
   file_details.make_symlink("fw", "soft")
   file_details.make_hard_link("fw", "hard")
-  expect save("fw", "./{each("fw", "soft", "hard")}", "old", "new") fails :backup_is_image
+  expect save("fw", "fix", "./{each("fw", "soft", "hard")}", "old", "new") fails :backup_is_image
   expect io.read_text("fw") == "old"
 }
 
@@ -146,7 +146,7 @@ test "whichever of a save's own names the backup is given, the original is never
   backup = if is_by_link { "link" } else { name }
 
   // The path is made as a command line's is, since a save follows no link in one made from data.
-  save("fw", system.any_path(backup), "old", "new") catch _ {
+  save("fw", "fix", system.any_path(backup), "old", "new") catch _ {
     expect contents("fw") == "old"
     return
   }
@@ -207,7 +207,7 @@ test "the backup's owner can read and write it, whatever the umask" {
 test "an image that's reached by a link gives the backup its own permissions, and not the link's" {
   file_details.chmod("fw", 0o640)
   file_details.make_symlink("fw", "link")
-  save("link", "backup", "old", "new")
+  save("link", "fix", "backup", "old", "new")
   expect mode_of("fw") == 0o640 and mode_of("backup") == 0o640
 }
 
@@ -221,7 +221,7 @@ test "a patched image isn't set-user-ID or set-group-ID" {
   expect modes_after_save(each(0o4755, 0o2755), 0o022) == (0o755, 0o644)
 }
 
-fn save_new_output() { save_output("fw", "out", "new") }
+fn save_new_output() { save_output("fw", "fix", "out", "new") }
 
 test "the output is created or replaced, and no other file is changed or left behind" {
   if each(true, false) {
@@ -270,7 +270,7 @@ test "the output can't be a folder or a named pipe, or a link to one" {
   target: Path = if each(true, false) { "folder" } else { "pipe" }
   file_details.make_symlink(target, "out")
   changes = Fs.changes_tried
-  expect save_output("fw", target, "new") fails :output_is_not_file
+  expect save_output("fw", "fix", target, "new") fails :output_is_not_file
   expect save_new_output() fails :output_is_not_file
   expect Fs.changes_tried == changes
 }
@@ -280,7 +280,7 @@ test "the output can't be the image, by any name" {
   file_details.make_hard_link("fw", "hard")
   image = system.any_path(each("fw", "soft", "hard"))
   output = system.any_path(each("fw", "./fw", "soft", "hard"))
-  expect save_output(image, output, "new") fails :output_is_image
+  expect save_output(image, "fix", output, "new") fails :output_is_image
   expect io.read_text("fw") == "old" and io.read_text("hard") == "old"
 }
 
@@ -289,8 +289,24 @@ test "the image isn't removed for having the name that the output is first writt
   Fs.files[name] = copy "old".bytes
   file_details.make_symlink_below(io.Folder.open_to_edit("."), "link", name)
   image = if each(true, false) { "link" } else { name }
-  expect save_output(system.any_path(image), "backup", "new") fails :image_is_temporary
+  expect save_output(system.any_path(image), "fix", "backup", "new") fails :name_is_temporary(
+    :image
+  )
   expect contents(name) == "old" and contents("backup") is none
+}
+
+test "a link is refused if it has a temporary name, or names a link that has one" {
+  name = ".other.af63df4c8601f1a5.saving~"
+  folder = io.Folder.open_to_edit(".")
+  file_details.make_symlink_below(folder, name, "fw")
+  file_details.make_symlink_below(folder, "link", name)
+  link = system.any_path(if each(true, false) { "link" } else { name })
+  changes = Fs.changes_tried
+  expect save(link, "fix", "backup", "old", "new") fails :name_is_temporary(:image)
+  expect save("fw", link, "backup", "old", "new") fails :name_is_temporary(:script)
+  expect save("fw", "fix", link, "old", "new") fails :name_is_temporary(:target)
+  expect save_output("fw", "fix", link, "new") fails :name_is_temporary(:target)
+  expect Fs.changes_tried == changes
 }
 
 test "an output that may not be written is left as it is" {
