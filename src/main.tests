@@ -641,6 +641,20 @@ test "a run that writes refuses a file with a hidden name, and a check reads it"
   })
 }
 
+test "the output can't be the script" with scenarios {
+  with_tool(() => {
+    write_master()
+    message = "./fix.patch: the output can't be the script"
+    expect_refused("fw.img fix.patch", "--output ./fix.patch", message)
+    _ = expect_run("--check", 0, pending_in_master + ["The script can be applied."])
+    expect run_command("fw.img fix.patch --undo --output fix.patch").exit_code == 1
+
+    // A mere copy of the script or the image is replaced like any other file.
+    copy_file(each("fix.patch", "fw.img"), "twin")
+    _ = expect_run("--output twin", 0, found_in_master)
+  })
+}
+
 fn file_names() -> List<Text> { scenarios.main_host().edit_disk(disk => disk.files.keys()) }
 
 // Returns every name that's ever in the folder during a run, by pausing one at each operation.
