@@ -744,7 +744,7 @@ test "whichever of a run's own names its files have, none of them is lost" with 
     expect names.size == 5  // The three files, and a temporary name for each that's written.
     for image in names {
       for script in names.filter(it => it != image) {
-        for target in names.filter(it => it != script) {
+        for target in names {
           scenarios.main_host().edit_disk(disk => { disk = FakeDisk.new() })
           expect_no_loss((image, script, target), ways, option, fix)
         }

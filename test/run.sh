@@ -150,3 +150,14 @@ for option in --output --backup; do
     expect_kept fixes fw $stream $option
   done
 done
+
+# The output can't be the script, by any name.
+ln -s fixes fixes.soft
+ln fixes fixes.hard
+for script in fixes fixes.soft fixes.hard /dev/stdin; do
+  for output in ./fixes fixes.soft fixes.hard; do
+    expect_exit 2 "$PROGRAM" master $script --output $output < fixes
+    echo "sigpatch: $output: the output can't be the script" | diff - err
+    cmp "$examples/fixes.patch" $output
+  done
+done
