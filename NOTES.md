@@ -1,8 +1,7 @@
 # Notes
 
 ## Open questions
-- Should `--output` be able to name the image itself? The ticket has it replace "any file that's there", but that would replace the image with no backup, against rule 5. So it's refused for now.
-- Should `--output` be refused if it names the script? No rule protects the script, so for now it's replaced like any other file.
+None.
 
 ## Rules that must always hold
 1. A script isn't applied unless every signature occurs exactly once in the image, counting occurrences that overlap.
@@ -18,6 +17,9 @@
 11. A check never writes, and its verdict agrees with what applying or undoing would do.
 12. After a run with `--output` succeeds, the output holds exactly what the same run with `--backup` would have left in the image.
 13. The output is never left partly written, and a run that's refused leaves it as it was, or missing.
+14. No run removes the image or the script that it's given, or changes the script. Only a run with `--backup` changes the image, once the backup is whole.
+
+Rules 5 and 14 have a limit. Nothing tells which file was piped in, or which one a name stopped leading to during the run, so such a file can be replaced as the output, or removed if it has a hidden name.
 
 ## Other rules
 - A signature, patched or not, is searched for in the whole file, so an occurrence in the header, or one that runs from one section into the next, counts too.
@@ -36,6 +38,6 @@
 - The image keeps its permissions to read, write and execute. Set-user-ID and set-group-ID are dropped, as when a user edits a file. A new backup gets the image's, less the umask and execute bits, and its owner can always read and write it. It gets the group of any new file, and not the image's.
 - An image that the user may not write, or that's a pipe, isn't replaced. Its backup has been written by then, and stays.
 - If the report can't be printed, nothing is written.
-- If the output isn't a regular file, or is the image by any name, even a hard link, nothing is written and the exit code is 2. As with the backup's name, that's only looked at once the report is printed and the script is known to fit.
+- If the output isn't a regular file, or is the image or the script by any name, even a hard link, nothing is written and the exit code is 2. As with the backup's name and hidden names, that's only looked at once the report is printed and the script is known to fit.
 - A new output gets the permissions that a new backup would, and one that exists keeps its own, as the image does. If it's a symbolic link, the result goes where it leads, even if no file is there yet.
 - An output that exists is replaced without being read. If another run is creating it or patching it at that moment, this one may give 3 and leave it to that run.

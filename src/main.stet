@@ -235,6 +235,7 @@ fn output_failure(failure: saving.OutputNotSaved, options: Options, output: Str)
   match failure {
     :output_is_image =>
       :bad_input("{output}: the output can't be the image itself, so use --backup to replace it")
+    :output_is_script => :bad_input("{output}: the output can't be the script")
     :output_is_not_file => :bad_input("{output}: the output has to be a regular file")
     :name_is_temporary(role) => temporary_failure(role, options, output)
     :output_failed(e) => :write_failed("writing the result failed: {e.unquoted()}")
@@ -276,7 +277,8 @@ fn main() -> u8 {
       or (any cli.read<Options> returned options { is_input_bad(options) })
       or search.find_all failed _
       or saving.save failed (:backup_is_image | :backup_exists | :name_is_temporary(_))
-      or saving.save_output failed (:output_is_image | :output_is_not_file | :name_is_temporary(_))
+      or saving.save_output failed (:output_is_image | :output_is_script | :output_is_not_file)
+      or saving.save_output failed :name_is_temporary(_)
   }
 
   claim if result == 3 {

@@ -18,6 +18,7 @@ pub type NotSaved =
 
 pub type OutputNotSaved =
   | output_is_image
+  | output_is_script
   | output_is_not_file
   | name_is_temporary(Role)
   | output_failed(io.Error)
@@ -171,16 +172,18 @@ fn replace_image(image: Path, original: [u8], patched: [u8]) fails NotSaved {
   }
 }
 
-// Leaves the image alone. The output is renamed into place too, so it's never partial.
+// Leaves the image and the script alone. The output is renamed into place too, so it's never
+// partial.
 pub fn save_output(image: Path, script: Path, output: Path, changed: [u8]) fails OutputNotSaved {
   claim never uses files except [files.read, Snapshot.replace_if_unchanged, replace_output]
 
-  // Each write is the result going to the output, which has been found not to be the image.
+  // Each write is the result going to the output, which has been found to be neither input.
   claim before Snapshot.replace_if_unchanged(seen, path, bytes) {
     path == output
       and bytes == changed
       and seen.bytes is none
       and io.is_same_file(output, image) returned false
+      and io.is_same_file(output, script) returned false
       and are_names_ordinary(image, script, output)
   }
 
@@ -188,6 +191,7 @@ pub fn save_output(image: Path, script: Path, output: Path, changed: [u8]) fails
     path == output
       and bytes == changed
       and io.is_same_file(output, image) returned false
+      and io.is_same_file(output, script) returned false
       and are_names_ordinary(image, script, output)
       and any io.stat(seen) returned some(stat) { seen == output and stat.kind is :file }
   }
@@ -199,6 +203,10 @@ pub fn save_output(image: Path, script: Path, output: Path, changed: [u8]) fails
   // It only gives up for the reason that it gives.
   claim if fails :output_is_image {
     io.is_same_file(output, image) returned true and was_nothing_written()
+  }
+
+  claim if fails :output_is_script {
+    io.is_same_file(output, script) returned true and was_nothing_written()
   }
 
   claim if fails :output_is_not_file {
@@ -217,8 +225,9 @@ pub fn save_output(image: Path, script: Path, output: Path, changed: [u8]) fails
       fail OutputNotSaved.name_is_temporary(role)
     }
 
-    // It would be replaced with no backup.
+    // Either would be replaced with no backup.
     if io.is_same_file(output, image) { fail OutputNotSaved.output_is_image }
+    if io.is_same_file(output, script) { fail OutputNotSaved.output_is_script }
 
     spare_owner_from_umask()
     match io.stat(output) {
