@@ -655,6 +655,21 @@ test "the output can't be the script" with scenarios {
   })
 }
 
+test "a script whose end has become zeros is invalid in every kind of run" with scenarios {
+  with_tool(() => {
+    write_master()
+    write_file("fix.patch", controller_fixes(["timeout"]) + "\n# CALIBRATOIN" + "\0".repeat(120))
+    changes = changes_tried()
+    runs = ["--backup b", "--output o", "--undo --backup b", "--undo --output o", "--check"]
+    for options in runs {
+      expect run_command("fw.img fix.patch {options}")
+        == bad_input("fix.patch: line 7: there's a zero byte, so the script may be damaged")
+    }
+
+    expect changes_tried() == changes
+  })
+}
+
 fn file_names() -> List<Text> { scenarios.main_host().edit_disk(disk => disk.files.keys()) }
 
 // Returns every name that's ever in the folder during a run, by pausing one at each operation.
