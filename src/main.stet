@@ -67,7 +67,7 @@ claim before saving.save_output(image_path, script_path, output_path, changed) {
 
 spec fn is_result(options: Options, changed: [u8], original: [u8]) -> Bool {
   was_image_read(options, original) and any script.parse(source) returned patches {
-    was_read(options.script, source) and is_as_asked(options, changed, original, patches)
+    was_script_read(options, source) and is_as_asked(options, changed, original, patches)
   }
 }
 
@@ -90,12 +90,17 @@ spec fn was_image_read(options: Options, image: [u8]) -> Bool {
   was_read(options.image, image) and any container.parse(bytes) returned _ { bytes == image }
 }
 
+// A script with a zero byte is never applied, undone or given a verdict.
+spec fn was_script_read(options: Options, source: [u8]) -> Bool {
+  was_read(options.script, source) and not source.has(0)
+}
+
 // The script can't do what was asked. For a check, it can be neither applied nor undone.
 spec fn is_script_unfit(options: Options) -> Bool {
   any container.parse(image) returned _ {
     header_size = container.header_size_of(image)
     was_read(options.image, image) and any script.parse(source) returned patches {
-      was_read(options.script, source)
+      was_script_read(options, source)
         and (options.undo or not patcher.applies_cleanly(image, header_size, patches))
         and if options.undo or options.check { not undo.can_be_undone(image, header_size, patches) }
     }
@@ -107,7 +112,7 @@ spec fn was_checked(verdict: status.Verdict) -> Bool {
   io.write_stdout returned _ and any cli.read<Options> returned options {
     options.check and any container.parse(image) returned _ {
       was_read(options.image, image) and any script.parse(source) returned patches {
-        was_read(options.script, source)
+        was_script_read(options, source)
           and verdict == status.verdict_on(image, container.header_size_of(image), patches)
       }
     }

@@ -60,6 +60,8 @@ type Line { number: Int, keyword: [u8], value: [u8] }
 
 // It takes bytes, so that an old script's comments may be in any encoding.
 pub fn parse(script: [u8]) -> List<Patch> fails Invalid {
+  claim if script.has(0) { fails Invalid { .. } }
+
   var patches = List<Patch>(), names = Set<Text>()
   for lines in significant_lines(script).chunks(5) {
     heading = line_for(lines, 0, "patch")
