@@ -18,6 +18,7 @@ None.
 12. After a run with `--output` succeeds, the output holds exactly what the same run with `--backup` would have left in the image.
 13. The output is never left partly written, and a run that's refused leaves it as it was, or missing.
 14. No run removes the image or the script that it's given, or changes the script. Only a run with `--backup` changes the image, once the backup is whole.
+15. A script with a zero byte is never applied, undone or given a verdict.
 
 Rules 5 and 14 have a limit. Nothing tells which file was piped in, or which one a name stopped leading to during the run, so such a file can be replaced as the output, or removed if it has a hidden name.
 

@@ -97,6 +97,8 @@ A script has one or more patches, each of five lines in this order. Indentation 
 
 A script has no end marker, so **one that's cut off between two patches looks whole.** The patches that are left are applied, undone or checked as usual, so see that the report names all that you expect.
 
+A script with a zero byte anywhere is invalid, since a damaged copy often has them, and the message gives the line of the first. A comment may hold any other bytes, so **other damage inside a comment can't be detected,** even if it runs on over the patches after it.
+
 ## Images
 
 Numbers are big-endian. All that comes before the contents is the header, which can't be patched.

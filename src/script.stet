@@ -22,6 +22,7 @@ pub data Patch {
 } where signature.size > 0 and expected.size > 0 and replacement.size == expected.size
 
 pub type Mistake =
+  | zero_byte
   | no_patches
   | unfinished(missing_keyword: Text)
   | wrong_keyword(wanted: Text)
@@ -36,6 +37,7 @@ pub data Invalid { line: Int, mistake: Mistake }
 pub Invalid is Shown {
   fn text(self) -> Text {
     reason = match @mistake {
+      :zero_byte => "there's a zero byte, so the script may be damaged"
       :no_patches => return "the script has no patches"
       :unfinished(keyword) => "the script ends before this patch's `{keyword}` line"
       :wrong_keyword(keyword) => "this line should begin with `{keyword}`"
@@ -58,9 +60,14 @@ const name_characters =
 // A line that isn't blank, without its comment.
 type Line { number: Int, keyword: [u8], value: [u8] }
 
-// It takes bytes, so that an old script's comments may be in any encoding.
+// It takes bytes, so that an old script's comments may hold any byte but zero.
 pub fn parse(script: [u8]) -> List<Patch> fails Invalid {
-  claim if script.has(0) { fails Invalid { .. } }
+  claim if script.has(0) { fails Invalid { mistake: :zero_byte, .. } }
+
+  // A damaged copy often ends in zeros. If they began in a comment, they'd hide the later patches.
+  if script.find(0) is some(at) {
+    fail Invalid { line: split_lines(script[..at + 1]).size, mistake: :zero_byte }
+  }
 
   var patches = List<Patch>(), names = Set<Text>()
   for lines in significant_lines(script).chunks(5) {

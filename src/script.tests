@@ -73,6 +73,12 @@ test "a patch that's cut short anywhere is refused" {
   for size in 0..sample.size { expect parse(sample.bytes[..size]) fails Invalid { .. } }
 }
 
+test "a comment may hold any byte but zero" {
+  for byte in 1..=255 {
+    expect parse(concat([sample, " #", [u8(byte)]])) == [sample_patch()]
+  }
+}
+
 test "any patches can be written out and read back" (parts: List<(Patch, i32)>) {
   var patches: List<Patch> = [sample_patch()]
   var text = "{sample}\n"
@@ -96,7 +102,9 @@ data Decoration { comment: List<u8>?, end: LineEnd, own_line: List<u8>? }
 
 type Decorations = List<Decoration> where it.size > 0
 
-fn comment_of(bytes: [u8]) -> List<u8> { concat(["#", bytes.filter(c => c is not '\r' | '\n')]) }
+fn comment_of(bytes: [u8]) -> List<u8> {
+  concat(["#", bytes.filter(c => c is not '\0' | '\r' | '\n')])
+}
 
 // The decorations are used in turn.
 fn decorated(plain: Str, decorations: Decorations) -> List<u8> {
@@ -125,4 +133,20 @@ test "no comment or line ending hides a patch, or moves a line's number" (
   comment_lines =
     List.filled_by(15, i => decorations[i % decorations.size]).count(it => it.own_line is not none)
   expect parse(concat([script, "stray"])) fails Invalid { line, .. } and line == 16 + comment_lines
+}
+
+test "the first zero byte is reported by its line, ahead of any other mistake" (
+  decorations: Decorations,
+  rest: List<u8>,
+) {
+  script = decorated("\u{feff}stray\n{sample}", decorations)
+  var line = 1
+  for at, byte in script {
+    expect parse(concat([script[..at], [0], rest])) fails Invalid {
+      line: reported,
+      mistake: :zero_byte,
+    } and reported == line
+
+    if byte == '\r' or (byte == '\n' and script[at - 1] != '\r') { line += 1 }
+  }
 }
