@@ -365,6 +365,19 @@ test "an output goes with neither a backup nor a check, and one of the three is 
   })
 }
 
+test "a backup or an output can't be given twice" with scenarios {
+  with_tool(() => {
+    for option in ["--output", "--backup"] {
+      for again in ["{option} b", "{option}=b", "{option} a"] {
+        expect run_command("fw fix {option} a {again}")
+          == bad_input("{option} was given twice (see --help)")
+      }
+    }
+
+    expect is_untouched() and file_names().sorted() == ["fix", "fw"]
+  })
+}
+
 test "it says why the output can't be written" with scenarios {
   with_tool(() => {
     draft = ".fw.08985107b541c5aa.saving~"
