@@ -8,6 +8,8 @@ Applies byte patches, located by signatures, to an instrument controller's firmw
     sigpatch IMAGE SCRIPT --undo --output FILE
     sigpatch IMAGE SCRIPT --check
 
+No option can be given twice.
+
 `stet build` builds it as tmp/main. To try it on a copy of the example:
 
     $ cp examples/controller.img tmp/fw.img

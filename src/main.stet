@@ -294,7 +294,7 @@ fn main() -> u8 {
 
   claim if result is 1 | 2 | 4 { saving.was_nothing_written() }
 
-  options = cli.read<Options>("sigpatch") catch e { return cli.report(e) }
+  options = cli.read<Options>("sigpatch", reject_repeats: true) catch e { return cli.report(e) }
   run(options) catch failure {
     match failure {
       Failure(:refused(direction, reasons)) => {
