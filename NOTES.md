@@ -32,8 +32,9 @@ Rules 5 and 14 have a limit. Nothing tells which file was piped in, or which one
 - A script that could be both applied and undone, such as one that changes nothing, is applied by a plain run and undone by `--undo`. A check says that it can be applied.
 - If only the patched signatures are too large to search for, the script is still applied, and a check still says that it can be. Where it doesn't apply, a plain run gives 1, without "already applied", and a check gives 2. An undo always gives 2.
 - No checksum is kept, so if an image has one in a section, the script has to patch it too.
-- If the backup's name already holds exactly the original, as after an interrupted run, the run goes on, even if that file is write-protected. If it holds anything else, isn't a regular file, or is the image by another name, nothing is written.
+- If the backup's name already holds exactly the original, as after an interrupted run, the run goes on, even if that file is write-protected. If it holds anything else, isn't a regular file, or is the image by another name, nothing is written. If it holds the original, but is another user's or has a second hard link in a folder such as /tmp, the run goes on with a warning that a write was denied, since that file may have been planted.
 - Each file is first written under a hidden name, such as `.fw.08985107b541c5aa.saving~`, which a killed run may leave behind and the next one removes. So a run that writes refuses an image, a script, a backup or an output that has such a name or leads to one, ahead of any other objection to its files' names. In a chain of links, it looks at the first two names and the last. The links between are in no danger, since no save removes a link.
+- A zero byte in a script is reported ahead of any other mistake in it.
 - If the image changes between being read and being replaced, it isn't replaced. The backup that was written by then stays.
 - If `--backup` names a symbolic link, the backup goes where it leads, even if no file is there yet.
 - The image keeps its permissions to read, write and execute. Set-user-ID and set-group-ID are dropped, as when a user edits a file. A new backup gets the image's, less the umask and execute bits, and its owner can always read and write it. It gets the group of any new file, and not the image's.

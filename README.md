@@ -20,11 +20,13 @@ No option can be given twice.
 
 Each place is an offset in the file, followed by its section and the address that it's loaded at. The backup needs a name that's free, or that holds this very image already. Only the name on the command line gets the new image, so **any other hard links to it keep the old bytes,** with no warning.
 
+Each file is first written under a hidden name, such as `.fw.08985107b541c5aa.saving~`, which a killed run can leave behind and a later one removes. So a run that writes refuses an image, a script, a backup or an output that has such a name or leads to one. A check still reads such files. To use one, rename it first.
+
 | Exit code | Meaning |
 |-|-|
 | 0 | The script was applied or undone, and the backup holds the image as it was, or the output holds the result. For a check, the script can be applied. |
 | 1 | The script doesn't apply to this image, or with `--undo`, can't be undone. For a check, neither would work. Nothing was written. |
-| 2 | The command line, the image or the script is invalid or unreadable, the backup's name is taken, or the output is the image or isn't a regular file. Nothing was written. |
+| 2 | The command line, the image or the script is invalid or unreadable, the backup's name is taken, the output is the image or the script or isn't a regular file, or a file has a hidden name. Nothing was written. |
 | 3 | The report couldn't be printed, a write failed, or the image changed during the run. The message says whether the backup was made. The image or the output is never left partly changed, but if only the last sync failed, it's wholly changed. |
 | 4 | A check found the script already applied. |
 | 102 | Memory ran out. |
@@ -38,8 +40,8 @@ Each place is an offset in the file, followed by its section and the address tha
     spelling: signature found at 0x000075 (text, address 0x0000c019)
     sigpatch: applied 2 patches; the result is in tmp/flash.img
 
-- **Any file that's there is replaced, with no backup of it,** even the script or an earlier backup. It keeps its permissions, and a new file gets those that a new backup would. If FILE is a symbolic link, the result goes where it leads.
-- FILE can't be the image itself, by any name, since the original would be lost. That gives 2, as does a folder or anything else that isn't a regular file.
+- **Any file that's there is replaced, with no backup of it,** even an earlier backup or a copy of the image. It keeps its permissions, and a new file gets those that a new backup would. If FILE is a symbolic link, the result goes where it leads.
+- FILE can't be the image or the script, by any name, since that would be lost. That gives 2, as does a folder or anything else that isn't a regular file.
 - If FILE is write-protected, its folder is missing or the disk is full, the exit code is 3. The result is written beside FILE and then renamed, so the folder has to be writable, with room for both.
 - A run that's refused leaves FILE as it was, or missing.
 
@@ -126,6 +128,7 @@ Applying, undoing and checking:
 - A script is only undone if the three conditions under "Undoing a fix" hold. Otherwise no file is written.
 - The restored image has each patch's expected bytes. Its size, its header and every other byte are the original's.
 - Applying the script to the restored image gives the original back. Every undo checks that in memory before it saves.
+- A script with a zero byte is never applied, undone or given a verdict.
 - A check never writes a file. It works out each patch's state and place, and the verdict, as "Checking for a fix" describes.
 - The search rightly tells whether a signature occurs never, once or several times, and the signature is at each place that it lists.
 - No input can crash the program, short of running out of memory.
@@ -135,13 +138,16 @@ Saving:
 - With `--backup`, the image is only replaced once the original has been saved as the backup, or found there already and synced to the disk. No other file is saved.
 - The backup is only saved if it isn't the image, and is missing or already holds the original. The image is only replaced if it still holds the original.
 - With `--output`, only the output is saved, and the result is the same as with `--backup`.
-- The output is only saved if it's missing or a regular file, and isn't the file that IMAGE names at that moment. **That doesn't protect a file that was piped in, or one that IMAGE stopped naming during the run.**
+- The output is only saved if it's missing or a regular file, and isn't the file that IMAGE or SCRIPT names at that moment.
+- Nothing is saved if the image, the script, the backup or the output is given by a hidden name. Following their links to one is only tested.
+
+**Those last two rules don't protect a file that was piped in, or one that a name stopped leading to during the run.** Nothing tells which file that was.
 
 Exit codes:
 
 - 0 means that the backup and the image were saved, that the output was saved, that a check found that the script can be applied, or that `--help` was given.
 - 1 is only given if the script can't be applied or undone as asked, or if a check finds that it can be neither.
-- 2 is only given if the command line, the image or the script is invalid or unreadable, the search gives up, or a file's name is refused. A backup's is refused if it's taken or is the image, and an output's if it's the image or isn't a regular file. So is a backup with the name of one of the program's hidden temporary files, or with `--output`, an image with one.
+- 2 is only given if the command line, the image or the script is invalid or unreadable, the search gives up, or a file's name is refused. A backup's is refused if it's taken or is the image, and an output's if it's the image or the script, or isn't a regular file. So is any file that has a hidden name or leads to one.
 - 3 is only given if the report can't be printed or a file operation fails, as it does if the image has changed.
 - 4 means that a check found that the script can't be applied, but can be undone.
 - After 1, 2 or 4, no save was even begun. Short of a reason for 2 or 3, a script that can be applied or undone always is.
@@ -149,12 +155,13 @@ Exit codes:
 The proofs trust Stet's libraries, and don't say that a run ends, or how soon. They begin with the patches that the script's text was turned into, and end where the program asks for a file to be saved or synced. So these are only tested:
 
 - That the script's text is understood rightly, and that what's printed is right.
-- What happens on the disk. That includes that the backup is still there at the end, that `--output` leaves the image alone, and which names count as temporary.
+- What happens on the disk. That includes that the backup is still there at the end, that `--output` leaves the image alone, that no run removes the image or harms the script, and which names count as hidden.
 - That an output which exists already is given the result's bytes. For a new output, that's proved.
 
 ## What's only tested
 
-- Scripts and section tables are read as described above, valid ones are accepted, and no comment or line ending hides a patch. Of the image's format, only the header's size is proved, so it's only tested that an image which was written can be read again.
+- Scripts and section tables are read as described above, valid ones are accepted, and no comment or line ending hides a patch. A zero byte is reported by its line. Of the image's format, only the header's size is proved, so it's only tested that an image which was written can be read again.
+- An option that's given twice is refused, and reading through another user's link prints no warning. That link is only tried when the tests run as root.
 - The search doesn't give up on a script of any ordinary size. It gives up, with exit code 2, on a signature of 5 MB.
 - A signature that repeats is counted exactly, and the places that are listed are its first four.
 - What's printed is right, including a check's lines and "already applied". Whole runs of every kind are compared with a plain model, in the exit code, the report, the reasons for a refusal and the files.
