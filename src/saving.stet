@@ -36,6 +36,7 @@ pub fn save(image: Path, script: Path, backup: Path, original: [u8], patched: [u
       and (is_backup or (is_image and is_backed_up(backup, original)))
   }
 
+  // No write begins while one of the files could be taken for a killed run's leftover.
   claim before Snapshot.replace_if_unchanged { are_names_ordinary(image, script, backup) }
 
   // Whatever has the backup's name, no more of it is read than the original's size.
@@ -81,9 +82,10 @@ fn write_backup(backup: Path, original: [u8], image: Path) fails NotSaved {
     // Reading a named pipe would wait forever.
     if io.stat(backup) is some(stat) and stat.kind is not :file { fail NotSaved.backup_exists }
 
+    target = file_details.resolve_link(backup)
+
     // An interrupted run may have left this very backup. It's written again, since that run may not
     // have synced it.
-    target = file_details.resolve_link(backup)
     existing = missing_or_original(backup, original)
     spare_owner_from_umask()
     mode = backup_mode(image)
@@ -124,7 +126,7 @@ fn find_temporary(image: Path, script: Path, target: Path) -> Role? fails io.Err
 fn is_temporary(file: Path) -> Bool fails io.Error {
   if has_temporary_name(file) { return true }
 
-  // Any other file has no name but that one, and may be too deep to have a real path.
+  // Only a link can lead to another name. A plain file may be too deep to have a real path.
   if file_details.metadata(file, follow: false)?.kind is not some(:link) { return false }
 
   // The limits hide a link's text in /proc, and any links further on. No save removes a link.

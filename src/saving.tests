@@ -309,6 +309,17 @@ test "a link is refused if it has a temporary name, or names a link that has one
   expect Fs.changes_tried == changes
 }
 
+test "a link further along the way to the image isn't removed for having a temporary name" {
+  name = names_during_a_save().first_where(it => it.starts_with(".backup")) else panic("no draft")
+  folder = io.Folder.open_to_edit(".")
+  file_details.make_symlink_below(folder, name, "fw")
+  file_details.make_symlink_below(folder, "second", name)
+  file_details.make_symlink_below(folder, "first", "second")
+  expect save("first", "fix", "backup", "old", "new") fails :backup_failed(_)
+  expect save_output("first", "fix", "backup", "new") fails :output_failed(_)
+  expect io.read_text("first") == "old"
+}
+
 test "an output that may not be written is left as it is" {
   Fs.files["out"] = copy "older".bytes
   file_details.chmod("out", 0o444)
