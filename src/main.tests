@@ -8,15 +8,42 @@ import server/scenarios {
 import ./fixtures { image_of, patch, patch_text }
 import ./model
 
-fn original() -> List<u8> { image_of([("code", 0x8000, "one two three")]) }
+// A controller's image, whose code has these routines.
+fn controller(routines: Str, text: Str) -> List<u8> {
+  image_of([("code", 0x1000, routines.bytes), ("text", 0x2000, text.bytes)])
+}
 
-// Runs a test's commands on a machine that has an image and a script for it.
+// Returns a script of the controller's fixes that have these names.
+fn controller_fixes(names: [Str]) -> Text {
+  fixes = [
+    ("timeout", patch_text("timeout", "Nq0<\0d", 4, "\0d", "\u{1}t")),
+    ("return", patch_text("return", "Nq0<\0d", 7, "u", "s")),
+    ("spelling", patch_text("spelling", " OK", -3, "OI", "IO")),
+    ("version", patch_text("version", "v2.", 3, "1", "1")),
+  ]
+  fixes.filter(fix => names.has(fix.0)).map(fix => fix.1).join("")
+}
+
+fn original() -> List<u8> { controller("--Nq0<\0dNu--", "v2.1 CALIBRATOIN OK") }
+
+fn patched() -> List<u8> { controller("--Nq0<\u{1}tNu--", "v2.1 CALIBRATION OK") }
+
+// Runs a test's commands on a machine that has the original as `fw`, and as `fix` the script that
+// patches it.
 fn with_tool(scene: fn()) {
-  fix = patch_text("shout", "two", 4, "three", "THREE") + patch_text("digit", "ne", -1, "o", "0")
+  fix = controller_fixes(["timeout", "spelling"])
   scenarios.run(main, autostart: false, files: [("fw", original()), ("fix", fix.bytes)], scene)
 }
 
-fn patched() -> List<u8> { image_of([("code", 0x8000, "0ne two THREE")]) }
+const found_in_original: List<Text> = [
+  "timeout: signature found at 0x00002a (code, address 0x00001002)",
+  "spelling: signature found at 0x000044 (text, address 0x00002010)",
+]
+
+const pending_in_original: List<Text> = [
+  "timeout: pending at 0x00002e (code, address 0x00001006)",
+  "spelling: pending at 0x000041 (text, address 0x0000200d)",
+]
 
 fn is_untouched() -> Bool {
   read_file_bytes("fw") == original() and read_file_bytes("old") is none
@@ -29,8 +56,8 @@ fn bad_input(message: Str) -> CommandResult {
 test "a script that applies is reported, backed up and written" with scenarios {
   with_tool(() => {
     expect run_command("fw fix --backup old") == CommandResult {
-      stdout: "shout: signature found at 0x00001c (code, address 0x00008004)\n"
-        + "digit: signature found at 0x000019 (code, address 0x00008001)\n",
+      stdout: "timeout: signature found at 0x00002a (code, address 0x00001002)\n"
+        + "spelling: signature found at 0x000044 (text, address 0x00002010)\n",
       stderr: "sigpatch: applied 2 patches; the original is in old\n",
     }
 
@@ -45,7 +72,7 @@ test "a script that applies is reported, backed up and written" with scenarios {
 test "an image that's missing or malformed is refused" with scenarios {
   with_tool(() => {
     expect run_command("lost fix --backup old") == bad_input("lost: no such file or folder")
-    write_file("fw", original()[..30])
+    write_file("fw", original()[..46])
     expect run_command("fw fix --backup old") == bad_input("fw: the image is cut short")
   })
 }
@@ -62,8 +89,8 @@ test "a script that's missing or malformed is refused" with scenarios {
 test "a script that was joined from files with different line endings is applied in full"
     with scenarios {
   with_tool(() => {
-    unix = patch_text("shout", "two", 4, "three", "THREE")
-    mac = "# An older fix\n{patch_text("digit", "ne", -1, "o", "0")}".replace("\n", "\r")
+    unix = controller_fixes(["timeout"])
+    mac = "# An older fix\n{controller_fixes(["spelling"])}".replace("\n", "\r")
     write_file("fix", unix + mac)
     expect run_command("fw fix --backup old").exit_code == 0
     expect read_file_bytes("fw") == patched()
@@ -72,18 +99,18 @@ test "a script that was joined from files with different line endings is applied
 
 test "it reports where each signature was found" with scenarios {
   with_tool(() => {
-    signatures = [("once", "two"), ("absent", "four"), ("twice", " t"), ("zeros", "\0\0")]
+    signatures = [("once", "CAL"), ("absent", "VALVE"), ("twice", "--"), ("zeros", "\0\0")]
     write_file(
       "fix",
       signatures.map(((name, text)) => patch_text(name, text, 0, "t", "T")).join(""),
     )
     expect run_command("fw fix --backup old").stdout.lines() == [
-      "once: signature found at 0x00001c (code, address 0x00008004)",
+      "once: signature found at 0x000039 (text, address 0x00002005)",
       "absent: signature not found",
-      "twice: signature found 2 times, at 0x00001b (code, address 0x00008003), "
-        + "0x00001f (code, address 0x00008007)",
-      "zeros: signature found 8 times, at 0x00000c (header), 0x00000d (header), "
-        + "0x00000e (header), 0x00000f (header) and 4 more",
+      "twice: signature found 2 times, at 0x000028 (code, address 0x00001000), "
+        + "0x000032 (code, address 0x0000100a)",
+      "zeros: signature found 16 times, at 0x00000c (header), 0x00000d (header), "
+        + "0x00000e (header), 0x00000f (header) and 12 more",
     ]
   })
 }
@@ -91,12 +118,12 @@ test "it reports where each signature was found" with scenarios {
 test "it says why each patch doesn't apply" with scenarios {
   with_tool(() => {
     patches = [
-      patch_text("absent", "four", 0, "f", "F"),
-      patch_text("twice", " t", 1, "t", "T"),
+      patch_text("absent", "VALVE", 0, "V", "v"),
+      patch_text("twice", "--", 1, "-", "+"),
       patch_text("header", "ICFW", 5, [1], [2]),
-      patch_text("stale", "one", 0, "onE two three", "ONE TWO THREE"),
-      patch_text("fine", "two", 1, "wo", "WO"),
-      patch_text("short", "hree", 2, "ea", "EA"),
+      patch_text("stale", "v2.", 0, "v2,1 CALIBRATOIN", "V2.1 calibration"),
+      patch_text("fine", "CAL", 1, "AL", "al"),
+      patch_text("short", "TOIN", 2, "IM", "im"),
     ]
     write_file("fix", patches.join(""))
     outcome = run_command("fw fix --backup old")
@@ -105,11 +132,11 @@ test "it says why each patch doesn't apply" with scenarios {
       "sigpatch: absent: its signature isn't in the image",
       "sigpatch: twice: its signature occurs more than once",
       "sigpatch: header: it would reach outside the sections",
-      "sigpatch: stale: expected 45 20 74 77 6f 20 74 68 ... "
-        + "at 0x00001a (code, address 0x00008002), but found 65 20 74 77 6f 20 74 68 ...",
-      "sigpatch: short: expected 61 at 0x000024 (code, address 0x0000800c), but found 65",
-      "sigpatch: stale and fine: both would touch the byte at 0x00001d (code, address 0x00008005)",
-      "sigpatch: stale and short: both would touch the byte at 0x000023 (code, address 0x0000800b)",
+      "sigpatch: stale: expected 2c 31 20 43 41 4c 49 42 ... "
+        + "at 0x000036 (text, address 0x00002002), but found 2e 31 20 43 41 4c 49 42 ...",
+      "sigpatch: short: expected 4d at 0x000043 (text, address 0x0000200f), but found 4e",
+      "sigpatch: stale and fine: both would touch the byte at 0x00003a (text, address 0x00002006)",
+      "sigpatch: stale and short: both would touch the byte at 0x000042 (text, address 0x0000200e)",
       "sigpatch: the script doesn't apply, so nothing was written",
     ]
     expect is_untouched()
@@ -157,8 +184,18 @@ test "nothing is written if the report can't be" with scenarios {
 
 // This script never applies, so it just reports what the image holds.
 fn write_probe() {
-  words = ["one", "0ne", "three", "THREE"]
-  write_file("probe", words.map(word => patch_text(word, word, 0, "?", "?")).join(""))
+  parts = [("short", "<\0d"), ("long", "<\u{1}t"), ("misspelled", "TOIN"), ("spelled", "TION")]
+  write_file("probe", parts.map(((name, part)) => patch_text(name, part, 0, "?", "?")).join(""))
+}
+
+// This script applies whether or not `fix` is in.
+fn write_other_fix() {
+  write_file("other", patch_text("version", "v2.", 3, "1", "2"))
+}
+
+fn image_with(has_fix: Bool, has_other: Bool) -> List<u8> {
+  image = if has_fix { patched() } else { original() }
+  if has_other { image.replace("v2.1", "v2.2") } else { image }
 }
 
 test "whatever fails, the image is the old one or the new, and a second run finishes"
@@ -172,7 +209,7 @@ test "whatever fails, the image is the old one or the new, and a second run fini
 test "when two runs meet, no fix that was reported as applied is lost" with scenarios {
   run_as_written()  // The shorter tests above are rerun with damaged inputs.
   with_tool(() => {
-    write_file("other", patch_text("other", "two", 0, "two", "TWO"))
+    write_other_fix()
     operation = each(1..=80)
     backup = each("old", "old2")
     (first, second) = sim.pause_at_file_operation(
@@ -187,9 +224,7 @@ test "when two runs meet, no fix that was reported as applied is lost" with scen
     has_fix = first.exit_code == 0
     has_other = second?.exit_code == 0
     expect has_fix or has_other
-    two = if has_other { "TWO" } else { "two" }
-    contents = if has_fix { "0ne {two} THREE" } else { "one {two} three" }
-    expect read_file_bytes("fw") == image_of([("code", 0x8000, contents)])
+    expect read_file_bytes("fw") == image_with(has_fix, has_other)
     expect read_file_bytes("old") == original() or read_file_bytes(backup) == original()
   })
 }
@@ -198,8 +233,8 @@ test "an undo is reported, backed up and written" with scenarios {
   with_tool(() => {
     write_file("fw", patched())
     expect run_command("fw fix --undo --backup old") == CommandResult {
-      stdout: "shout: patched signature found at 0x00001c (code, address 0x00008004)\n"
-        + "digit: patched signature found at 0x000019 (code, address 0x00008001)\n",
+      stdout: "timeout: patched signature found at 0x00002a (code, address 0x00001002)\n"
+        + "spelling: patched signature found at 0x000044 (text, address 0x00002010)\n",
       stderr: "sigpatch: undid 2 patches; the patched image is in old\n",
     }
 
@@ -213,27 +248,26 @@ test "a refusal says that the script is already applied, if it could be undone" 
     outcome = run_command("fw fix --backup old")
     expect outcome.exit_code == 1
     expect outcome.stderr.lines() == [
-      "sigpatch: shout: expected 74 68 72 65 65 at 0x000020 (code, address 0x00008008), "
-        + "but found 54 48 52 45 45",
-      "sigpatch: digit: expected 6f at 0x000018 (code, address 0x00008000), but found 30",
+      "sigpatch: timeout: its signature isn't in the image",
+      "sigpatch: spelling: expected 4f 49 at 0x000041 (text, address 0x0000200d), but found 49 4f",
       "sigpatch: the script is already applied",
       "sigpatch: the script doesn't apply, so nothing was written",
     ]
     expect read_file_bytes("fw") == patched() and read_file_bytes("old") is none
 
-    write_file("fw", image_of([("code", 0x8000, "one two THREE")]))
+    write_file("fw", controller("--Nq0<\u{1}tNu--", "v2.1 CALIBRATOIN OK"))
     expect not run_command("fw fix --backup old").stderr.contains("already")
   })
 }
 
 test "a script that's only partly in isn't undone" with scenarios {
   with_tool(() => {
-    image = image_of([("code", 0x8000, "one two THREE")])
+    image = controller("--Nq0<\u{1}tNu--", "v2.1 CALIBRATOIN OK")
     write_file("fw", image)
     outcome = run_command("fw fix --undo --backup old")
     expect outcome.exit_code == 1
     expect outcome.stderr.lines() == [
-      "sigpatch: digit: expected 30 at 0x000018 (code, address 0x00008000), but found 6f",
+      "sigpatch: spelling: expected 49 4f at 0x000041 (text, address 0x0000200d), but found 4f 49",
       "sigpatch: the script can't be undone, so nothing was written",
     ]
     expect read_file_bytes("fw") == image and read_file_bytes("old") is none
@@ -268,7 +302,7 @@ test "when an undo meets another fix, each that was reported as done is kept" wi
   run_as_written()
   with_tool(() => {
     write_file("fw", patched())
-    write_file("other", patch_text("other", "ne", 2, " ", "-"))
+    write_other_fix()
     operation = each(1..=80)
     (first, second) = sim.pause_at_file_operation(
       operation,
@@ -282,9 +316,7 @@ test "when an undo meets another fix, each that was reported as done is kept" wi
     is_undone = first.exit_code == 0
     has_other = second?.exit_code == 0
     expect is_undone or has_other
-    gap = if has_other { "-" } else { " " }
-    contents = if is_undone { "one{gap}two three" } else { "0ne{gap}two THREE" }
-    expect read_file_bytes("fw") == image_of([("code", 0x8000, contents)])
+    expect read_file_bytes("fw") == image_with(not is_undone, has_other)
   })
 }
 
@@ -332,8 +364,8 @@ test "a write-protected image is patched into another file, and that's undone in
   with_tool(() => {
     set_mode("fw", 0o444)
     expect run_command("fw fix --output out") == CommandResult {
-      stdout: "shout: signature found at 0x00001c (code, address 0x00008004)\n"
-        + "digit: signature found at 0x000019 (code, address 0x00008001)\n",
+      stdout: "timeout: signature found at 0x00002a (code, address 0x00001002)\n"
+        + "spelling: signature found at 0x000044 (text, address 0x00002010)\n",
       stderr: "sigpatch: applied 2 patches; the result is in out\n",
     }
 
@@ -413,7 +445,7 @@ test "no output is written if the report can't be" with scenarios {
 test "whatever fails, the output is as it was or whole, and a second run finishes" with scenarios {
   has_old_output = each(false, true)
   with_tool(() => {
-    if has_old_output { write_file("out", image_of([("code", 0x8000, "one three")])) }
+    if has_old_output { write_file("out", controller("<\0d", "TOIN")) }
     write_probe()
     reads: List<Text> = ["out probe --backup unused", "fw probe --backup unused"]
     check_all_or_nothing("fw fix --output out", reads: reads)
@@ -425,7 +457,7 @@ test "when two runs write one output, it holds the whole result of one that succ
   run_as_written()
   with_tool(() => {
     if each(false, true) { write_file("out", "older") }
-    write_file("other", patch_text("other", "two", 0, "two", "TWO"))
+    write_other_fix()
     operation = each(1..=50)
     (first, second) = sim.pause_at_file_operation(
       operation,
@@ -438,7 +470,7 @@ test "when two runs write one output, it holds the whole result of one that succ
 
     output = read_file_bytes("out")
     expect (first.exit_code == 0 and output == patched())
-      or (second?.exit_code == 0 and output == image_of([("code", 0x8000, "one TWO three")]))
+      or (second?.exit_code == 0 and output == image_with(has_fix: false, has_other: true))
     expect is_untouched()
   })
 }
@@ -447,7 +479,7 @@ test "an output that was reported as written isn't lost to a run that's patching
     with scenarios {
   run_as_written()
   with_tool(() => {
-    write_file("out", image_of([("code", 0x8000, "just two")]))
+    write_file("out", controller("", "just two"))
     write_file("other", patch_text("other", "just", 0, "j", "J"))
     commands = ["fw fix --output out", "out other --backup old"]
     paused = each(0, 1)
@@ -463,30 +495,13 @@ test "an output that was reported as written isn't lost to a run that's patching
 
     expect first.exit_code == 0 or second?.exit_code == 0
     is_written = if paused == 0 { first.exit_code == 0 } else { second?.exit_code == 0 }
-    expect read_file_bytes("out")
-      == if is_written { patched() } else { image_of([("code", 0x8000, "Just two")]) }
+    expect read_file_bytes("out") == if is_written { patched() } else { controller("", "Just two") }
   })
 }
 
-// A controller's image, whose code has these routines.
-fn controller(routines: Str, text: Str) -> List<u8> {
-  image_of([("code", 0x1000, routines.bytes), ("text", 0x2000, text.bytes)])
-}
-
-// Returns a script of the controller's fixes that have these names.
-fn controller_fixes(names: [Str]) -> Text {
-  fixes = [
-    ("timeout", patch_text("timeout", "Nq0<\0d", 4, "\0d", "\u{1}t")),
-    ("return", patch_text("return", "Nq0<\0d", 7, "u", "s")),
-    ("spelling", patch_text("spelling", " OK", -3, "OI", "IO")),
-    ("version", patch_text("version", "v2.", 3, "1", "1")),
-  ]
-  fixes.filter(fix => names.has(fix.0)).map(fix => fix.1).join("")
-}
-
-// Runs the tool on the controller's files, and returns what it printed on standard error.
-fn expect_run(options: Str, exit_code: u8, lines: [Text], files: Str = "fw.img fix.patch") -> Text {
-  outcome = run_command("{files} {options}")
+// Checks the run's exit code and its report, and returns what it printed on standard error.
+fn expect_run(command: Str, exit_code: u8, lines: [Text]) -> Text {
+  outcome = run_command(command)
   expect outcome.exit_code == exit_code
   expect outcome.stdout == lines.map(line => "{line}\n").join("")
   outcome.stderr
@@ -494,10 +509,8 @@ fn expect_run(options: Str, exit_code: u8, lines: [Text], files: Str = "fw.img f
 
 test "a fix is checked, applied, checked, refused, undone and applied again" with scenarios {
   with_tool(() => {
-    before = controller("--Nq0<\0dNu--", "v2.1 CALIBRATOIN OK")
     after = controller("--Nq0<\u{1}tNs--", "v2.1 CALIBRATION OK")
-    write_file("fw.img", before)
-    write_file("fix.patch", controller_fixes(["timeout", "return", "spelling", "version"]))
+    write_file("fix", controller_fixes(["timeout", "return", "spelling", "version"]))
     states: List<Text> = [
       "timeout: pending at 0x00002e (code, address 0x00001006)",
       "return: pending at 0x000031 (code, address 0x00001009)",
@@ -511,29 +524,30 @@ test "a fix is checked, applied, checked, refused, undone and applied again" wit
       "version: signature found at 0x000034 (text, address 0x00002000)",
     ]
 
-    expect expect_run("--check", 0, states + ["The script can be applied."]) == ""
-    _ = expect_run("--backup original.img", 0, found)
-    expect read_file_bytes("fw.img") == after
+    expect expect_run("fw fix --check", 0, states + ["The script can be applied."]) == ""
+    _ = expect_run("fw fix --backup original.img", 0, found)
+    expect read_file_bytes("fw") == after
 
     applied = states.map(line => line.replace("pending", "applied"))
-    expect expect_run("--check", 4, applied + ["The script is already applied."]) == ""
+    expect expect_run("fw fix --check", 4, applied + ["The script is already applied."]) == ""
     not_found: List<Text> = ["timeout: signature not found", "return: signature not found"]
-    expect expect_run("--backup second.img", 1, not_found + found[2..]).contains("already applied")
+    expect expect_run("fw fix --backup second.img", 1, not_found + found[2..])
+      .contains("already applied")
 
     found_patched = found.map(line => line.replace("signature", "patched signature"))
-    _ = expect_run("--undo --backup patched.img", 0, found_patched)
-    expect read_file_bytes("fw.img") == before and read_file_bytes("patched.img") == after
+    _ = expect_run("fw fix --undo --backup patched.img", 0, found_patched)
+    expect read_file_bytes("fw") == original() and read_file_bytes("patched.img") == after
 
-    _ = expect_run("--backup original.img", 0, found)
-    expect read_file_bytes("fw.img") == after and read_file_bytes("original.img") == before
+    _ = expect_run("fw fix --backup original.img", 0, found)
+    expect read_file_bytes("fw") == after and read_file_bytes("original.img") == original()
   })
 }
 
 test "a check finds a script partly applied" with scenarios {
   with_tool(() => {
-    write_file("fw.img", controller("--Nq0<\0dNu--", "v2.2 CALIBRATION OK"))
-    write_file("fix.patch", controller_fixes(["timeout", "spelling", "version"]))
-    _ = expect_run("--check", 1, [
+    write_file("fw", controller("--Nq0<\0dNu--", "v2.2 CALIBRATION OK"))
+    write_file("fix", controller_fixes(["timeout", "spelling", "version"]))
+    _ = expect_run("fw fix --check", 1, [
       "timeout: pending at 0x00002e (code, address 0x00001006)",
       "spelling: applied at 0x000041 (text, address 0x0000200d)",
       "version: unknown",
@@ -546,9 +560,8 @@ test "a fix isn't undone in an image that also has an unpatched copy of the rout
     with scenarios {
   with_tool(() => {
     image = controller("--Nq0<\u{1}tNu--Nq0<\0dNu", "v2.1 CALIBRATION OK")
-    write_file("fw.img", image)
-    write_file("fix.patch", controller_fixes(["timeout", "spelling"]))
-    errors = expect_run("--undo --backup patched.img", 1, [
+    write_file("fw", image)
+    errors = expect_run("fw fix --undo --backup patched.img", 1, [
       "timeout: patched signature found at 0x00002a (code, address 0x00001002)",
       "spelling: patched signature found at 0x00004c (text, address 0x00002010)",
     ])
@@ -556,69 +569,52 @@ test "a fix isn't undone in an image that also has an unpatched copy of the rout
       "sigpatch: the script wouldn't apply again: timeout: its signature occurs more than once",
       "sigpatch: the script can't be undone, so nothing was written",
     ]
-    expect read_file_bytes("fw.img") == image and read_file_bytes("patched.img") is none
+    expect read_file_bytes("fw") == image and read_file_bytes("patched.img") is none
   })
 }
 
-fn write_master() {
-  write_file("fw.img", controller("--Nq0<\0dNu--", "v2.1 CALIBRATOIN OK"))
-  write_file("fix.patch", controller_fixes(["timeout", "spelling"]))
-}
-
-const found_in_master: List<Text> = [
-  "timeout: signature found at 0x00002a (code, address 0x00001002)",
-  "spelling: signature found at 0x000044 (text, address 0x00002010)",
-]
-
-const pending_in_master: List<Text> = [
-  "timeout: pending at 0x00002e (code, address 0x00001006)",
-  "spelling: pending at 0x000041 (text, address 0x0000200d)",
-]
-
 test "a master is patched into a copy, and undoing that gives the master again" with scenarios {
   with_tool(() => {
-    write_master()
-    expect expect_run("--output flash.img", 0, found_in_master).contains("flash.img")
-    found = found_in_master.map(line => line.replace("signature", "patched signature"))
-    errors = expect_run("--undo --output plain.img", 0, found, "flash.img fix.patch")
+    expect expect_run("fw fix --output flash.img", 0, found_in_original).contains("flash.img")
+    found = found_in_original.map(line => line.replace("signature", "patched signature"))
+    errors = expect_run("flash.img fix --undo --output plain.img", 0, found)
     expect errors.contains("plain.img")
-    states = pending_in_master + ["The script can be applied."]
-    _ = expect_run("--check", 0, states, "plain.img fix.patch")
-    expect read_file_bytes("plain.img") == read_file_bytes("fw.img")
+    states = pending_in_original + ["The script can be applied."]
+    _ = expect_run("plain.img fix --check", 0, states)
+    expect read_file_bytes("plain.img") == read_file_bytes("fw")
   })
 }
 
 test "a longer file on a memory stick is replaced, and a refused run then leaves it alone"
     with scenarios {
   with_tool(() => {
-    write_master()
     older = "an older build, which is longer than the new one and is no longer wanted on this "
       + "memory stick\n"
     write_file("stick/flash.img", older)
-    _ = expect_run("--output stick/flash.img", 0, found_in_master)
+    _ = expect_run("fw fix --output stick/flash.img", 0, found_in_original)
 
     write_file(
-      "other.patch",
+      "other",
       patch_text("version", "v2.", 3, "1", "2") + patch_text("valve", "VALVE", 5, "1", "2"),
     )
     found: List<Text> = [
       "version: signature found at 0x000034 (text, address 0x00002000)",
       "valve: signature not found",
     ]
-    _ = expect_run("--output stick/flash.img", 1, found, "fw.img other.patch")
+    _ = expect_run("fw other --output stick/flash.img", 1, found)
 
-    states = pending_in_master.map(line => line.replace("pending", "applied"))
+    states = pending_in_original.map(line => line.replace("pending", "applied"))
       + ["The script is already applied."]
-    _ = expect_run("--check", 4, states, "stick/flash.img fix.patch")
-    _ = expect_run("--output nowhere/flash.img", 3, found_in_master)
-    _ = expect_run("--output flash.img --backup old.img", 2, [])
+    _ = expect_run("stick/flash.img fix --check", 4, states)
+    _ = expect_run("fw fix --output nowhere/flash.img", 3, found_in_original)
+    _ = expect_run("fw fix --output flash.img --backup old.img", 2, [])
   })
 }
 
 // Checks that the run is refused after its report, and doesn't even try to change the disk.
-fn expect_refused(files: Str, options: Str, message: Str) {
+fn expect_refused(command: Str, message: Str) {
   changes = changes_tried()
-  expect expect_run(options, 2, found_in_master, files) == "sigpatch: {message}\n"
+  expect expect_run(command, 2, found_in_original) == "sigpatch: {message}\n"
   expect changes_tried() == changes
 }
 
@@ -628,26 +624,25 @@ fn copy_file(from: Str, to: Str) {
 
 test "a run that writes refuses a file with a hidden name, and a check reads it" with scenarios {
   with_tool(() => {
-    write_master()
     image = ".b.af63df4c8601f1a5.saving~"
     script = ".o.af63e24c8601f6be.saving~"
     new = ".fw.08985107b541c5aa.saving~"
-    copy_file("fw.img", image)
-    copy_file("fix.patch", script)
+    copy_file("fw", image)
+    copy_file("fix", script)
     cases = [
-      ("{image} fix.patch", "--backup b", image, "rename the image"),
-      ("{image} fix.patch", "--output b", image, "rename the image"),
-      ("fw.img {script}", "--backup o", script, "rename the script"),
-      ("fw.img {script}", "--output o", script, "rename the script"),
-      ("fw.img fix.patch", "--backup {new}", new, "choose another for the backup"),
-      ("fw.img fix.patch", "--output {new}", new, "choose another for the output"),
+      ("{image} fix --backup b", image, "rename the image"),
+      ("{image} fix --output b", image, "rename the image"),
+      ("fw {script} --backup o", script, "rename the script"),
+      ("fw {script} --output o", script, "rename the script"),
+      ("fw fix --backup {new}", new, "choose another for the backup"),
+      ("fw fix --output {new}", new, "choose another for the output"),
     ]
-    for (files, options, name, advice) in cases {
-      expect_refused(files, options, "{name}: that name is kept for temporary files, so {advice}")
+    for (command, name, advice) in cases {
+      expect_refused(command, "{name}: that name is kept for temporary files, so {advice}")
     }
 
-    states = pending_in_master + ["The script can be applied."]
-    expect expect_run("--check", 0, states, "{image} {script}") == ""
+    states = pending_in_original + ["The script can be applied."]
+    expect expect_run("{image} {script} --check", 0, states) == ""
 
     // Names are only looked at if the script fits.
     expect run_command("{image} {script} --undo --output {new}").exit_code == 1
@@ -656,27 +651,25 @@ test "a run that writes refuses a file with a hidden name, and a check reads it"
 
 test "the output can't be the script" with scenarios {
   with_tool(() => {
-    write_master()
-    message = "./fix.patch: the output can't be the script"
-    expect_refused("fw.img fix.patch", "--output ./fix.patch", message)
-    _ = expect_run("--check", 0, pending_in_master + ["The script can be applied."])
-    expect run_command("fw.img fix.patch --undo --output fix.patch").exit_code == 1
+    message = "./fix: the output can't be the script"
+    expect_refused("fw fix --output ./fix", message)
+    _ = expect_run("fw fix --check", 0, pending_in_original + ["The script can be applied."])
+    expect run_command("fw fix --undo --output fix").exit_code == 1
 
     // A mere copy of the script or the image is replaced like any other file.
-    copy_file(each("fix.patch", "fw.img"), "twin")
-    _ = expect_run("--output twin", 0, found_in_master)
+    copy_file(each("fix", "fw"), "twin")
+    _ = expect_run("fw fix --output twin", 0, found_in_original)
   })
 }
 
 test "a script whose end has become zeros is invalid in every kind of run" with scenarios {
   with_tool(() => {
-    write_master()
-    write_file("fix.patch", controller_fixes(["timeout"]) + "\n# CALIBRATOIN" + "\0".repeat(120))
+    write_file("fix", controller_fixes(["timeout"]) + "\n# CALIBRATOIN" + "\0".repeat(120))
     changes = changes_tried()
     runs = ["--backup b", "--output o", "--undo --backup b", "--undo --output o", "--check"]
     for options in runs {
-      expect run_command("fw.img fix.patch {options}")
-        == bad_input("fix.patch: line 7: there's a zero byte, so the script may be damaged")
+      expect run_command("fw fix {options}")
+        == bad_input("fix: line 7: there's a zero byte, so the script may be damaged")
     }
 
     expect changes_tried() == changes
