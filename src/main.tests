@@ -53,6 +53,13 @@ fn bad_input(message: Str) -> CommandResult {
   CommandResult { exit_code: 2, stderr: "sigpatch: {message}\n" }
 }
 
+// Returns the exit code of a run whose standard output is closed.
+fn run_with_report_lost(command: Str) -> Int? {
+  process = start_command(command)
+  process.close_output()
+  process.wait_for_exit(1m)
+}
+
 test "a script that applies is reported, backed up and written" with scenarios {
   with_tool(() => {
     expect run_command("fw fix --backup old") == CommandResult {
@@ -175,9 +182,7 @@ test "a backup that can't be written stops the run" with scenarios {
 
 test "nothing is written if the report can't be" with scenarios {
   with_tool(() => {
-    process = start_command("fw fix --backup old")
-    process.close_output()
-    expect process.wait_for_exit(1m) == 3
+    expect run_with_report_lost("fw fix --backup old") == 3
     expect is_untouched()
   })
 }
@@ -198,6 +203,20 @@ fn image_with(has_fix: Bool, has_other: Bool) -> List<u8> {
   if has_other { image.replace("v2.1", "v2.2") } else { image }
 }
 
+const max_file_operations = 80
+
+// Pauses the first run at each of its file operations in turn, while the second goes. Returns
+// whether each succeeded. The second isn't run if the first has ended by then.
+fn race(first: Str, second: Str) -> (Bool, Bool) {
+  operation = each(1..=max_file_operations)
+  (paused, between) =
+    sim.pause_at_file_operation(operation, 1m, () => run_command(first), _ => run_command(second))
+
+  if operation == max_file_operations { expect between is none }  // So none was left out.
+
+  (paused.exit_code == 0, between?.exit_code == 0)
+}
+
 test "whatever fails, the image is the old one or the new, and a second run finishes"
     with scenarios {
   with_tool(() => {
@@ -207,22 +226,11 @@ test "whatever fails, the image is the old one or the new, and a second run fini
 }
 
 test "when two runs meet, no fix that was reported as applied is lost" with scenarios {
-  run_as_written()  // The shorter tests above are rerun with damaged inputs.
+  run_as_written()  // Shorter tests are rerun with damaged inputs.
   with_tool(() => {
     write_other_fix()
-    operation = each(1..=80)
     backup = each("old", "old2")
-    (first, second) = sim.pause_at_file_operation(
-      operation,
-      1m,
-      () => run_command("fw fix --backup old"),
-      _ => run_command("fw other --backup {backup}"),
-    )
-
-    if operation == 80 { expect second is none }  // So no operation was left out.
-
-    has_fix = first.exit_code == 0
-    has_other = second?.exit_code == 0
+    (has_fix, has_other) = race("fw fix --backup old", "fw other --backup {backup}")
     expect has_fix or has_other
     expect read_file_bytes("fw") == image_with(has_fix, has_other)
     expect read_file_bytes("old") == original() or read_file_bytes(backup) == original()
@@ -281,9 +289,7 @@ test "an undo needs a backup of its own, and its report has to be printed" with 
     expect run_command("fw fix --undo --backup first").exit_code == 2
     expect run_command("fw fix --undo --backup fw").exit_code == 2
     expect run_command("fw fix --undo --backup lost/old").exit_code == 3
-    process = start_command("fw fix --undo --backup old")
-    process.close_output()
-    expect process.wait_for_exit(1m) == 3
+    expect run_with_report_lost("fw fix --undo --backup old") == 3
     expect read_file_bytes("fw") == patched() and read_file_bytes("first") == original()
     expect read_file_bytes("old") is none
   })
@@ -303,18 +309,7 @@ test "when an undo meets another fix, each that was reported as done is kept" wi
   with_tool(() => {
     write_file("fw", patched())
     write_other_fix()
-    operation = each(1..=80)
-    (first, second) = sim.pause_at_file_operation(
-      operation,
-      1m,
-      () => run_command("fw fix --undo --backup old"),
-      _ => run_command("fw other --backup old2"),
-    )
-
-    if operation == 80 { expect second is none }  // So no operation was left out.
-
-    is_undone = first.exit_code == 0
-    has_other = second?.exit_code == 0
+    (is_undone, has_other) = race("fw fix --undo --backup old", "fw other --backup old2")
     expect is_undone or has_other
     expect read_file_bytes("fw") == image_with(not is_undone, has_other)
   })
@@ -352,9 +347,7 @@ test "a check gives 3 if its report is lost, whatever the verdict" with scenario
   with_tool(() => {
     for image in [original(), patched(), image_of([])] {
       write_file("fw", image)
-      process = start_command("fw fix --check")
-      process.close_output()
-      expect process.wait_for_exit(1m) == 3
+      expect run_with_report_lost("fw fix --check") == 3
     }
   })
 }
@@ -435,9 +428,7 @@ test "it says why the output can't be written" with scenarios {
 
 test "no output is written if the report can't be" with scenarios {
   with_tool(() => {
-    process = start_command("fw fix --output out")
-    process.close_output()
-    expect process.wait_for_exit(1m) == 3
+    expect run_with_report_lost("fw fix --output out") == 3
     expect is_untouched() and read_file_bytes("out") is none
   })
 }
@@ -458,19 +449,10 @@ test "when two runs write one output, it holds the whole result of one that succ
   with_tool(() => {
     if each(false, true) { write_file("out", "older") }
     write_other_fix()
-    operation = each(1..=50)
-    (first, second) = sim.pause_at_file_operation(
-      operation,
-      1m,
-      () => run_command("fw fix --output out"),
-      _ => run_command("fw other --output out"),
-    )
-
-    if operation == 50 { expect second is none }  // So no operation was left out.
-
+    (wrote_fix, wrote_other) = race("fw fix --output out", "fw other --output out")
     output = read_file_bytes("out")
-    expect (first.exit_code == 0 and output == patched())
-      or (second?.exit_code == 0 and output == image_with(has_fix: false, has_other: true))
+    expect (wrote_fix and output == patched())
+      or (wrote_other and output == image_with(has_fix: false, has_other: true))
     expect is_untouched()
   })
 }
@@ -483,18 +465,9 @@ test "an output that was reported as written isn't lost to a run that's patching
     write_file("other", patch_text("other", "just", 0, "j", "J"))
     commands = ["fw fix --output out", "out other --backup old"]
     paused = each(0, 1)
-    operation = each(1..=80)
-    (first, second) = sim.pause_at_file_operation(
-      operation,
-      1m,
-      () => run_command(commands[paused]),
-      _ => run_command(commands[1 - paused]),
-    )
-
-    if operation == 80 { expect second is none }  // So no operation was left out.
-
-    expect first.exit_code == 0 or second?.exit_code == 0
-    is_written = if paused == 0 { first.exit_code == 0 } else { second?.exit_code == 0 }
+    (has_first, has_second) = race(commands[paused], commands[1 - paused])
+    expect has_first or has_second
+    is_written = if paused == 0 { has_first } else { has_second }
     expect read_file_bytes("out") == if is_written { patched() } else { controller("", "Just two") }
   })
 }
@@ -804,8 +777,8 @@ fn patch_of(name: Str, draft: Draft, image: [u8]) -> Patch {
   Patch { name, signature, offset: draft.start - draft.anchor, expected, replacement }
 }
 
-// Compares the exit code, all that's printed and both files.
-fn expect_outcome(options: Str, image: [u8], patches: [Patch], wanted: model.Outcome) {
+// Compares the exit code, all that's printed, the image and the backup.
+fn expect_modeled_in_place(options: Str, image: [u8], patches: [Patch], wanted: model.Outcome) {
   texts =
     patches.map(it => patch_text(it.name, it.signature, it.offset, it.expected, it.replacement))
   write_file("fw", image)
@@ -822,7 +795,7 @@ fn expect_outcome(options: Str, image: [u8], patches: [Patch], wanted: model.Out
 }
 
 // Runs the script that's there already, first to a new output and then to one that exists.
-fn expect_output(options: Str, image: [u8], wanted: model.Outcome) {
+fn expect_modeled_in_other_file(options: Str, image: [u8], wanted: model.Outcome) {
   write_file("fw", image)
   scenarios.remove_file("out")
   for has_old_output in [false, true] {
@@ -838,7 +811,7 @@ fn expect_output(options: Str, image: [u8], wanted: model.Outcome) {
 fn expect_as_modeled(split: Split, drafts: [Draft]) {
   image = image_of(sections_of(split))
   patches = List.filled_by(drafts.size, i => patch_of("p{i}", drafts[i], image))
-  expect_outcome("--backup old", image, patches, model.run(sections_of(split), patches))
+  expect_modeled_in_place("--backup old", image, patches, model.run(sections_of(split), patches))
 }
 
 type Drafts = List<Draft> where 1 <= it.size <= 4
@@ -886,11 +859,11 @@ fn expect_all_as_modeled(split: Split, contents: [u8], patches: [Patch]) {
   image = image_of(sections)
   applied = model.run(sections, patches)
   undone = model.undo(sections, patches)
-  expect_outcome("--backup old", image, patches, applied)
-  expect_outcome("--undo --backup old", image, patches, undone)
-  expect_outcome("--check", image, patches, model.check(sections, patches))
-  expect_output("--output out", image, model.to_output(applied))
-  expect_output("--undo --output out", image, model.to_output(undone))
+  expect_modeled_in_place("--backup old", image, patches, applied)
+  expect_modeled_in_place("--undo --backup old", image, patches, undone)
+  expect_modeled_in_place("--check", image, patches, model.check(sections, patches))
+  expect_modeled_in_other_file("--output out", image, model.to_output(applied))
+  expect_modeled_in_other_file("--undo --output out", image, model.to_output(undone))
 }
 
 // A letter that the sample has already can make a signature repeat, or leave a byte as it is.
