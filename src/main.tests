@@ -1,56 +1,15 @@
 // These tests run the real main on a simulated machine.
 import file_details
+import io
 import sim
 import system { FakeDisk }
 import server/scenarios {
   check_all_or_nothing, CommandResult, read_file_bytes, run_command, start_command, write_file,
 }
-import ./fixtures { image_of, patch, patch_text }
-import ./model
-
-// A controller's image, whose code has these routines.
-fn controller(routines: Str, text: Str) -> List<u8> {
-  image_of([("code", 0x1000, routines.bytes), ("text", 0x2000, text.bytes)])
-}
-
-// Returns a script of the controller's fixes that have these names.
-fn controller_fixes(names: [Str]) -> Text {
-  fixes = [
-    ("timeout", patch_text("timeout", "Nq0<\0d", 4, "\0d", "\u{1}t")),
-    ("return", patch_text("return", "Nq0<\0d", 7, "u", "s")),
-    ("spelling", patch_text("spelling", " OK", -3, "OI", "IO")),
-    ("version", patch_text("version", "v2.", 3, "1", "1")),
-  ]
-  fixes.filter(fix => names.has(fix.0)).map(fix => fix.1).join("")
-}
-
-fn original() -> List<u8> { controller("--Nq0<\0dNu--", "v2.1 CALIBRATOIN OK") }
-
-fn patched() -> List<u8> { controller("--Nq0<\u{1}tNu--", "v2.1 CALIBRATION OK") }
-
-// Runs a test's commands on a machine that has the original as `fw`, and as `fix` the script that
-// patches it.
-fn with_tool(scene: fn()) {
-  fix = controller_fixes(["timeout", "spelling"])
-  scenarios.run(main, autostart: false, files: [("fw", original()), ("fix", fix.bytes)], scene)
-}
-
-const found_in_original: List<Text> = [
-  "timeout: signature found at 0x00002a (code, address 0x00001002)",
-  "spelling: signature found at 0x000044 (text, address 0x00002010)",
-]
-
-const pending_in_original: List<Text> = [
-  "timeout: pending at 0x00002e (code, address 0x00001006)",
-  "spelling: pending at 0x000041 (text, address 0x0000200d)",
-]
-
-fn is_untouched() -> Bool {
-  read_file_bytes("fw") == original() and read_file_bytes("old") is none
-}
-
-fn bad_input(message: Str) -> CommandResult {
-  CommandResult { exit_code: 2, stderr: "sigpatch: {message}\n" }
+import ./fixtures { image_of, patch_text }
+import ./runs/harness {
+  bad_input, changes_tried, controller, controller_fixes, copy_file, expect_refused, expect_run,
+  file_names, found_in_original, is_untouched, original, patched, pending_in_original, with_tool,
 }
 
 // Returns the exit code of a run whose standard output is closed.
@@ -330,8 +289,6 @@ test "a check goes with no other option, and needs good input" with scenarios {
   })
 }
 
-fn changes_tried() -> Int { scenarios.main_host().edit_disk(disk => disk.changes_tried) }
-
 test "a check doesn't even try to change the disk" with scenarios {
   with_tool(() => {
     for (image, exit_code) in [(original(), 0), (patched(), 4), (image_of([]), 1)] {
@@ -472,14 +429,6 @@ test "an output that was reported as written isn't lost to a run that's patching
   })
 }
 
-// Checks the run's exit code and its report, and returns what it printed on standard error.
-fn expect_run(command: Str, exit_code: u8, lines: [Text]) -> Text {
-  outcome = run_command(command)
-  expect outcome.exit_code == exit_code
-  expect outcome.stdout == lines.map(line => "{line}\n").join("")
-  outcome.stderr
-}
-
 test "a fix is checked, applied, checked, refused, undone and applied again" with scenarios {
   with_tool(() => {
     after = controller("--Nq0<\u{1}tNs--", "v2.1 CALIBRATION OK")
@@ -584,17 +533,6 @@ test "a longer file on a memory stick is replaced, and a refused run then leaves
   })
 }
 
-// Checks that the run is refused after its report, and doesn't even try to change the disk.
-fn expect_refused(command: Str, message: Str) {
-  changes = changes_tried()
-  expect expect_run(command, 2, found_in_original) == "sigpatch: {message}\n"
-  expect changes_tried() == changes
-}
-
-fn copy_file(from: Str, to: Str) {
-  write_file(to, read_file_bytes(from) else panic("no {from}"))
-}
-
 test "a run that writes refuses a file with a hidden name, and a check reads it" with scenarios {
   with_tool(() => {
     image = ".b.af63df4c8601f1a5.saving~"
@@ -648,8 +586,6 @@ test "a script whose end has become zeros is invalid in every kind of run" with 
     expect changes_tried() == changes
   })
 }
-
-fn file_names() -> List<Text> { scenarios.main_host().edit_disk(disk => disk.files.keys()) }
 
 // Returns every name that's ever in the folder during a run, by pausing one at each operation.
 fn names_during_runs() -> List<Text> {
@@ -744,184 +680,5 @@ test "whichever of a run's own names its files have, none of them is lost" with 
         }
       }
     }
-  })
-}
-
-const sample = "aaabcabdefghijklmn"
-
-// Small numbers, so that generated patches often apply, and often only just fail to. A position
-// counts from the sample's first byte, so a negative one is in the header.
-type Position = Int where -3 <= it <= 17
-type Length = Int where 1 <= it <= 3
-type Split = Int where 0 <= it <= 18
-type Luck = Int where 0 <= it <= 15
-
-// A patch whose signature and expected bytes are taken from the image, as far as it has them. A few
-// values of `luck` spoil one of those, or make the patch long.
-data Draft { anchor: Position, signature_size: Length, start: Position, size: Length, luck: Luck }
-
-// The sample in two sections, with an empty one between them. Either of the two may be empty too.
-fn sections_of(split: Split, contents: [u8] = sample.bytes) -> List<(Str, u32, [u8])> {
-  [("x", 0, contents[..split]), ("gap", 0x80, ""), ("y", 0x100, contents[split..])]
-}
-
-fn patch_of(name: Str, draft: Draft, image: [u8]) -> Patch {
-  header_size = image.size - sample.size
-  size = if draft.luck is 5 | 6 { draft.size + 7 } else { draft.size }
-  var signature = copy image[header_size + draft.anchor..].first_items(draft.signature_size)
-  var expected = List.filled_by(size, i => image.get(header_size + draft.start + i) else 0)
-  if draft.luck == 6 { expected[0] = '?' }
-  if draft.luck == 7 { expected[size - 1] = '?' }
-  if draft.luck == 8 { signature.push('?') }
-  replacement = expected.map(byte => ~byte)
-  Patch { name, signature, offset: draft.start - draft.anchor, expected, replacement }
-}
-
-// Compares the exit code, all that's printed, the image and the backup.
-fn expect_modeled_in_place(options: Str, image: [u8], patches: [Patch], wanted: model.Outcome) {
-  texts =
-    patches.map(it => patch_text(it.name, it.signature, it.offset, it.expected, it.replacement))
-  write_file("fw", image)
-  write_file("fix", texts.join(""))
-  scenarios.remove_file("old")
-
-  expect run_command("fw fix {options}") == wanted.printed
-  expect read_file_bytes("fw") == wanted.image
-  if wanted.printed.exit_code == 0 and options != "--check" {
-    expect read_file_bytes("old") == image
-  } else {
-    expect read_file_bytes("old") is none
-  }
-}
-
-// Runs the script that's there already, first to a new output and then to one that exists.
-fn expect_modeled_in_other_file(options: Str, image: [u8], wanted: model.Outcome) {
-  write_file("fw", image)
-  scenarios.remove_file("out")
-  for has_old_output in [false, true] {
-    if has_old_output { write_file("out", "older") }
-    before = read_file_bytes("out")
-    expect run_command("fw fix {options}") == wanted.printed
-    expect read_file_bytes("fw") == image
-    expect read_file_bytes("out")
-      == if wanted.printed.exit_code == 0 { wanted.image } else { before }
-  }
-}
-
-fn expect_as_modeled(split: Split, drafts: [Draft]) {
-  image = image_of(sections_of(split))
-  patches = List.filled_by(drafts.size, i => patch_of("p{i}", drafts[i], image))
-  expect_modeled_in_place("--backup old", image, patches, model.run(sections_of(split), patches))
-}
-
-type Drafts = List<Draft> where 1 <= it.size <= 4
-
-test "matches a simple model" (split: Split, drafts: Drafts) with scenarios {
-  with_tool(() => expect_as_modeled(split, drafts))
-}
-
-// A patch that's found by the only "e" in the image.
-fn draft_at(start: Position, size: Length) -> Draft {
-  Draft { anchor: 8, signature_size: 1, start, size, luck: 0 }
-}
-
-test "matches the model for a patch at each place, from the header to past the end" with scenarios {
-  run_as_written()
-  size = each(1..=3)
-  with_tool(() => {
-    for start in -3..=17 { expect_as_modeled(8, [draft_at(start, size)]) }
-  })
-}
-
-test "matches the model for a signature at each place, from the header to the end" with scenarios {
-  run_as_written()
-  signature_size = each(1..=3)
-  with_tool(() => {
-    for anchor in -3..=17 {
-      expect_as_modeled(8, [Draft { ..draft_at(0, 1), anchor, signature_size }])
-    }
-  })
-}
-
-test "matches the model as one patch slides past another" with scenarios {
-  run_as_written()
-  size = each(1..=3)
-  with_tool(() => {
-    for start in 3..=10 {
-      expect_as_modeled(8, [draft_at(7, 2), draft_at(start, size)])
-    }
-  })
-}
-
-// Runs each kind of command on an image with these contents.
-fn expect_all_as_modeled(split: Split, contents: [u8], patches: [Patch]) {
-  sections = sections_of(split, contents)
-  image = image_of(sections)
-  applied = model.run(sections, patches)
-  undone = model.undo(sections, patches)
-  expect_modeled_in_place("--backup old", image, patches, applied)
-  expect_modeled_in_place("--undo --backup old", image, patches, undone)
-  expect_modeled_in_place("--check", image, patches, model.check(sections, patches))
-  expect_modeled_in_other_file("--output out", image, model.to_output(applied))
-  expect_modeled_in_other_file("--undo --output out", image, model.to_output(undone))
-}
-
-// A letter that the sample has already can make a signature repeat, or leave a byte as it is.
-type NewBytes = flipped | all_a | all_d | same
-
-// A patch, which is written into the image beforehand unless it's left out.
-data Fix { draft: Draft, new_bytes: NewBytes, is_left_out: Bool }
-
-type Fixes = List<Fix> where 1 <= it.size <= 3
-
-fn expect_fixes_as_modeled(split: Split, fixes: [Fix]) {
-  var contents = copy sample.bytes, patches = List<Patch>()
-  for index, fix in fixes {
-    drafted = patch_of("p{index}", fix.draft, image_of(sections_of(split)))
-    replacement = drafted.expected.map(byte => match fix.new_bytes {
-      :flipped => ~byte
-      :all_a => 'a'
-      :all_d => 'd'
-      :same => byte
-    })
-
-    patches.push(Patch { ..drafted, replacement })
-    if fix.is_left_out { continue }
-
-    for i, byte in replacement {
-      if 0 <= fix.draft.start + i < contents.size { contents[fix.draft.start + i] = byte }
-    }
-  }
-
-  expect_all_as_modeled(split, contents, patches)
-}
-
-test "matches the model on an image that has some of the patches" (split: Split, fixes: Fixes)
-    with scenarios {
-  with_tool(() => expect_fixes_as_modeled(split, fixes))
-}
-
-test "matches the model as a patch that's in slides over its signature and another patch"
-    with scenarios {
-  run_as_written()
-  anchor = each(2, 7, 8)  // These are a signature that repeats, the other's, and one beside it.
-  other = Fix {
-    draft: Draft { ..draft_at(8, 1), anchor: 7, signature_size: 2 },
-    new_bytes: :flipped,
-    is_left_out: each(false, true),
-  }
-
-  with_tool(() => {
-    for start in -1..=17 {
-      draft = Draft { ..draft_at(start, 2), anchor, signature_size: 2 }
-      expect_fixes_as_modeled(8, [other, Fix { draft, new_bytes: :flipped, is_left_out: false }])
-    }
-  })
-}
-
-test "matches the model where the script would apply somewhere else after an undo" with scenarios {
-  with_tool(() => {
-    patches = [patch("ab", 0, "a", "A"), Patch { ..patch("-", -1, "z", "b"), name: "q" }]
-    expect_all_as_modeled(2, "Ab-ab", patches)
   })
 }
