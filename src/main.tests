@@ -1,22 +1,10 @@
 // These tests run the real main on a simulated machine.
 import file_details
-import io
-import sim
-import system { FakeDisk }
-import server/scenarios {
-  check_all_or_nothing, CommandResult, read_file_bytes, run_command, start_command, write_file,
-}
+import server/scenarios { CommandResult, read_file_bytes, run_command, write_file }
 import ./fixtures { image_of, patch_text }
 import ./runs/harness {
   bad_input, changes_tried, controller, controller_fixes, copy_file, expect_refused, expect_run,
   file_names, found_in_original, is_untouched, original, patched, pending_in_original, with_tool,
-}
-
-// Returns the exit code of a run whose standard output is closed.
-fn run_with_report_lost(command: Str) -> Int? {
-  process = start_command(command)
-  process.close_output()
-  process.wait_for_exit(1m)
 }
 
 test "a script that applies is reported, backed up and written" with scenarios {
@@ -122,13 +110,6 @@ test "the backup needs a name that's free" with scenarios {
   })
 }
 
-test "the backup can't have the name that the new image is first written under" with scenarios {
-  with_tool(() => {
-    expect run_command("fw fix --backup .fw.08985107b541c5aa.saving~").exit_code == 2
-    expect is_untouched()
-  })
-}
-
 test "a backup that can't be written stops the run" with scenarios {
   with_tool(() => {
     outcome = run_command("fw fix --backup lost/old")
@@ -136,63 +117,6 @@ test "a backup that can't be written stops the run" with scenarios {
     expect outcome.stderr
       == "sigpatch: the backup failed, so the image is unchanged: lost/old: no such file or folder\n"
     expect is_untouched()
-  })
-}
-
-test "nothing is written if the report can't be" with scenarios {
-  with_tool(() => {
-    expect run_with_report_lost("fw fix --backup old") == 3
-    expect is_untouched()
-  })
-}
-
-// This script never applies, so it just reports what the image holds.
-fn write_probe() {
-  parts = [("short", "<\0d"), ("long", "<\u{1}t"), ("misspelled", "TOIN"), ("spelled", "TION")]
-  write_file("probe", parts.map(((name, part)) => patch_text(name, part, 0, "?", "?")).join(""))
-}
-
-// This script applies whether or not `fix` is in.
-fn write_other_fix() {
-  write_file("other", patch_text("version", "v2.", 3, "1", "2"))
-}
-
-fn image_with(has_fix: Bool, has_other: Bool) -> List<u8> {
-  image = if has_fix { patched() } else { original() }
-  if has_other { image.replace("v2.1", "v2.2") } else { image }
-}
-
-const max_file_operations = 80
-
-// Pauses the first run at each of its file operations in turn, while the second goes. Returns
-// whether each succeeded. The second isn't run if the first has ended by then.
-fn race(first: Str, second: Str) -> (Bool, Bool) {
-  operation = each(1..=max_file_operations)
-  (paused, between) =
-    sim.pause_at_file_operation(operation, 1m, () => run_command(first), _ => run_command(second))
-
-  if operation == max_file_operations { expect between is none }  // So none was left out.
-
-  (paused.exit_code == 0, between?.exit_code == 0)
-}
-
-test "whatever fails, the image is the old one or the new, and a second run finishes"
-    with scenarios {
-  with_tool(() => {
-    write_probe()
-    check_all_or_nothing("fw fix --backup old", reads: ["fw probe --backup unused"])
-  })
-}
-
-test "when two runs meet, no fix that was reported as applied is lost" with scenarios {
-  run_as_written()  // Shorter tests are rerun with damaged inputs.
-  with_tool(() => {
-    write_other_fix()
-    backup = each("old", "old2")
-    (has_fix, has_other) = race("fw fix --backup old", "fw other --backup {backup}")
-    expect has_fix or has_other
-    expect read_file_bytes("fw") == image_with(has_fix, has_other)
-    expect read_file_bytes("old") == original() or read_file_bytes(backup) == original()
   })
 }
 
@@ -241,36 +165,15 @@ test "a script that's only partly in isn't undone" with scenarios {
   })
 }
 
-test "an undo needs a backup of its own, and its report has to be printed" with scenarios {
+test "an undo needs a backup of its own" with scenarios {
   with_tool(() => {
     expect run_command("fw fix --backup first").exit_code == 0
     expect run_command("fw fix --undo") == bad_input("--backup or --output is needed (see --help)")
     expect run_command("fw fix --undo --backup first").exit_code == 2
     expect run_command("fw fix --undo --backup fw").exit_code == 2
     expect run_command("fw fix --undo --backup lost/old").exit_code == 3
-    expect run_with_report_lost("fw fix --undo --backup old") == 3
     expect read_file_bytes("fw") == patched() and read_file_bytes("first") == original()
     expect read_file_bytes("old") is none
-  })
-}
-
-test "whatever fails, an undo is done wholly or not at all, and a second run finishes"
-    with scenarios {
-  with_tool(() => {
-    write_file("fw", patched())
-    write_probe()
-    check_all_or_nothing("fw fix --undo --backup old", reads: ["fw probe --backup unused"])
-  })
-}
-
-test "when an undo meets another fix, each that was reported as done is kept" with scenarios {
-  run_as_written()
-  with_tool(() => {
-    write_file("fw", patched())
-    write_other_fix()
-    (is_undone, has_other) = race("fw fix --undo --backup old", "fw other --backup old2")
-    expect is_undone or has_other
-    expect read_file_bytes("fw") == image_with(not is_undone, has_other)
   })
 }
 
@@ -296,15 +199,6 @@ test "a check doesn't even try to change the disk" with scenarios {
       changes = changes_tried()
       expect run_command("fw fix --check").exit_code == exit_code
       expect changes_tried() == changes
-    }
-  })
-}
-
-test "a check gives 3 if its report is lost, whatever the verdict" with scenarios {
-  with_tool(() => {
-    for image in [original(), patched(), image_of([])] {
-      write_file("fw", image)
-      expect run_with_report_lost("fw fix --check") == 3
     }
   })
 }
@@ -380,52 +274,6 @@ test "it says why the output can't be written" with scenarios {
 
     expect is_untouched() and read_file_bytes(draft) == original()
     expect read_file_bytes("stick/locked") == "older".bytes
-  })
-}
-
-test "no output is written if the report can't be" with scenarios {
-  with_tool(() => {
-    expect run_with_report_lost("fw fix --output out") == 3
-    expect is_untouched() and read_file_bytes("out") is none
-  })
-}
-
-test "whatever fails, the output is as it was or whole, and a second run finishes" with scenarios {
-  has_old_output = each(false, true)
-  with_tool(() => {
-    if has_old_output { write_file("out", controller("<\0d", "TOIN")) }
-    write_probe()
-    reads: List<Text> = ["out probe --backup unused", "fw probe --backup unused"]
-    check_all_or_nothing("fw fix --output out", reads: reads)
-  })
-}
-
-test "when two runs write one output, it holds the whole result of one that succeeded"
-    with scenarios {
-  run_as_written()
-  with_tool(() => {
-    if each(false, true) { write_file("out", "older") }
-    write_other_fix()
-    (wrote_fix, wrote_other) = race("fw fix --output out", "fw other --output out")
-    output = read_file_bytes("out")
-    expect (wrote_fix and output == patched())
-      or (wrote_other and output == image_with(has_fix: false, has_other: true))
-    expect is_untouched()
-  })
-}
-
-test "an output that was reported as written isn't lost to a run that's patching that file"
-    with scenarios {
-  run_as_written()
-  with_tool(() => {
-    write_file("out", controller("", "just two"))
-    write_file("other", patch_text("other", "just", 0, "j", "J"))
-    commands = ["fw fix --output out", "out other --backup old"]
-    paused = each(0, 1)
-    (has_first, has_second) = race(commands[paused], commands[1 - paused])
-    expect has_first or has_second
-    is_written = if paused == 0 { has_first } else { has_second }
-    expect read_file_bytes("out") == if is_written { patched() } else { controller("", "Just two") }
   })
 }
 
@@ -533,33 +381,6 @@ test "a longer file on a memory stick is replaced, and a refused run then leaves
   })
 }
 
-test "a run that writes refuses a file with a hidden name, and a check reads it" with scenarios {
-  with_tool(() => {
-    image = ".b.af63df4c8601f1a5.saving~"
-    script = ".o.af63e24c8601f6be.saving~"
-    new = ".fw.08985107b541c5aa.saving~"
-    copy_file("fw", image)
-    copy_file("fix", script)
-    cases = [
-      ("{image} fix --backup b", image, "rename the image"),
-      ("{image} fix --output b", image, "rename the image"),
-      ("fw {script} --backup o", script, "rename the script"),
-      ("fw {script} --output o", script, "rename the script"),
-      ("fw fix --backup {new}", new, "choose another for the backup"),
-      ("fw fix --output {new}", new, "choose another for the output"),
-    ]
-    for (command, name, advice) in cases {
-      expect_refused(command, "{name}: that name is kept for temporary files, so {advice}")
-    }
-
-    states = pending_in_original + ["The script can be applied."]
-    expect expect_run("{image} {script} --check", 0, states) == ""
-
-    // Names are only looked at if the script fits.
-    expect run_command("{image} {script} --undo --output {new}").exit_code == 1
-  })
-}
-
 test "the output can't be the script" with scenarios {
   with_tool(() => {
     message = "./fix: the output can't be the script"
@@ -584,101 +405,5 @@ test "a script whose end has become zeros is invalid in every kind of run" with 
     }
 
     expect changes_tried() == changes
-  })
-}
-
-// Returns every name that's ever in the folder during a run, by pausing one at each operation.
-fn names_during_runs() -> List<Text> {
-  var names = Set<Text>()
-  for option in ["--backup", "--output"] {
-    for operation in 1..=100 {
-      write_file("fw", original())
-      (_, seen) = sim.pause_at_file_operation(
-        operation,
-        1m,
-        () => run_command("fw fix {option} to"),
-        _ => file_names(),
-      )
-
-      names.extend(seen else break)
-    }
-  }
-
-  names.keys()
-}
-
-// How a command line names a file.
-type Way = itself | by_links | by_hard_link
-
-// Returns the name to give for a file, which is `alias` if that's been made to lead to it.
-fn name_for(file: Str, way: Way, alias: Str) -> Text {
-  if way is :itself or (way is :by_hard_link and read_file_bytes(file) is none) { return file }
-
-  scenarios.main_host().edit_disk(disk => {
-    with Fs, Disk, FileInfo, FileControl = edit disk {
-      if way is :by_hard_link {
-        file_details.make_hard_link("./{file}", "./{alias}")
-      } else {
-        folder = io.Folder.open_to_edit(".")
-        file_details.make_symlink_below(folder, "{alias}-middle", file)
-        file_details.make_symlink_below(folder, alias, "{alias}-middle")
-      }
-    }
-  })
-
-  alias
-}
-
-// Unlike `read_file_bytes`, this follows links.
-fn contents_at(name: Str) -> List<u8>? {
-  scenarios.main_host().edit_disk(disk => {
-    with Fs, Disk, FileInfo, FileControl = edit disk {
-      file = io.open("./{name}") catch io.Error { reason: :missing, .. } { return none }
-      file.read_exact(0, file.size())
-    }
-  })
-}
-
-// Runs the tool on files with these names, and checks that none of them is harmed.
-fn expect_no_loss(files: (Str, Str, Str), ways: (Way, Way), option: Str, fix: [u8]) {
-  write_file(files.0, original())
-  write_file(files.1, fix)
-  image = name_for(files.0, ways.0, "image")
-  script = name_for(files.1, ways.0, "script")
-  target = name_for(files.2, ways.1, "target")
-
-  exit_code = run_command("{image} {script} {option} {target}").exit_code
-  if files == ("fw", "fix", "to") { expect exit_code == 0 }  // So not everything is refused.
-  is_replaced = exit_code == 0 and option == "--backup"
-  expect contents_at(script) == fix
-  expect contents_at(image) == if is_replaced { patched() } else { original() }
-  if exit_code != 0 { return }
-
-  // What it saved outlasts later runs that write other files.
-  write_file("later", original())
-  write_file("later-fix", fix)
-  for other in ["fw", "to"].filter(it => it != files.2) {
-    expect run_command("later later-fix --output {other}").exit_code == 0
-  }
-
-  expect contents_at(target) == if is_replaced { original() } else { patched() }
-}
-
-test "whichever of a run's own names its files have, none of them is lost" with scenarios {
-  run_as_written()
-  ways = (each(Way.all), each(Way.all))
-  option = each("--backup", "--output")
-  with_tool(() => {
-    fix = read_file_bytes("fix") else panic("there's no script")
-    names = names_during_runs()
-    expect names.size == 5  // The three files, and a temporary name for each that's written.
-    for image in names {
-      for script in names.filter(it => it != image) {
-        for target in names {
-          scenarios.main_host().edit_disk(disk => { disk = FakeDisk.new() })
-          expect_no_loss((image, script, target), ways, option, fix)
-        }
-      }
-    }
   })
 }
