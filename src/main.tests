@@ -1,7 +1,23 @@
 // The command line, and input that's invalid. The other tests of whole runs are in runs/.
 import server/scenarios { read_file_bytes, run_command, write_file }
 import ./runs/harness {
-  bad_input, changes_tried, controller_fixes, file_names, is_untouched, original, with_tool,
+  bad_input, changes_tried, controller_fixes, expect_run, file_names, is_untouched, original,
+  patched, with_tool,
+}
+
+test "the help lists every option" with scenarios {
+  with_tool(() => {
+    _ = expect_run("--help", 0, [
+      "usage: sigpatch [options] IMAGE SCRIPT",
+      "Applies a patch script to a firmware image. Nothing is written unless all of it applies.",
+      "  --backup FILE  save the image here first, as it is now "
+        + "(required without --output or --check)",
+      "  --output FILE  write the result here instead, with no backup, and only read the image",
+      "  --undo         take the script's patches out again",
+      "  --check        only tell which of the patches are in",
+      "  -h, --help",
+    ])
+  })
 }
 
 test "a check goes with no other option, and needs good input" with scenarios {
@@ -46,11 +62,22 @@ test "a backup or an output can't be given twice" with scenarios {
   })
 }
 
+test "repeating --check or --undo is the same as giving it once" with scenarios {
+  with_tool(() => {
+    write_file("fw", patched())
+    expect run_command("fw fix --check --check") == run_command("fw fix --check")
+    expect run_command("fw fix --undo --undo --backup old").exit_code == 0
+    expect read_file_bytes("fw") == original()
+  })
+}
+
 test "an image that's missing or malformed is refused" with scenarios {
   with_tool(() => {
     expect run_command("lost fix --backup old") == bad_input("lost: no such file or folder")
-    write_file("fw", original()[..46])
-    expect run_command("fw fix --backup old") == bad_input("fw: the image is cut short")
+    for size in [46, original().size - 1] {
+      write_file("fw", original()[..size])
+      expect run_command("fw fix --backup old") == bad_input("fw: the image is cut short")
+    }
   })
 }
 

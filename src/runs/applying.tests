@@ -1,7 +1,17 @@
 // Applying a script, and what a run says of one that doesn't apply.
 import server/scenarios { CommandResult, read_file_bytes, run_command, write_file }
 import ../fixtures { patch_text }
-import ./harness { controller, controller_fixes, is_untouched, original, patched, with_tool }
+import ./harness {
+  controller, controller_fixes, expect_run, is_untouched, original, patched, with_tool,
+}
+
+// Checks that the script is refused with this report and for this reason, and nothing is written.
+fn expect_unfit(image: [u8], script: Str, lines: [Text], reason: Str) {
+  write_file("fw", image)
+  write_file("fix", script)
+  expect expect_run("fw fix --backup old", 1, lines).contains(reason)
+  expect read_file_bytes("fw") == image and read_file_bytes("old") is none
+}
 
 test "a script that applies is reported, backed up and written" with scenarios {
   with_tool(() => {
@@ -27,6 +37,32 @@ test "a script that was joined from files with different line endings is applied
     write_file("fix", unix + mac)
     expect run_command("fw fix --backup old").exit_code == 0
     expect read_file_bytes("fw") == patched()
+  })
+}
+
+test "a loosely written script patches across two sections, and its backup can't serve the undo"
+    with scenarios {
+  with_tool(() => {
+    before = controller("--abcd", "efgh OK")
+    write_file("fw", before)
+    write_file("old", before)
+    write_file(
+      "fix",
+      "\u{feff}# Saved by three editors\rpatch across\r\n\tsignature 204F4B # \" OK\"\r"
+        + "  offset -0x6\n\n  expect 6364 65 66\r  replace 43 44 4546",
+    )
+    place = "0x000032 (text, address 0x00002004)"
+    expect expect_run("fw fix --backup old", 0, ["across: signature found at {place}"])
+      == "sigpatch: applied 1 patch; the original is in old\n"
+    expect expect_run("fw fix --undo --backup old", 2, [
+      "across: patched signature found at {place}",
+    ]).contains("exists already")
+    _ = expect_run("fw fix --check --check", 4, [
+      "across: applied at 0x00002c (code, address 0x00001004)",
+      "The script is already applied.",
+    ])
+    expect read_file_bytes("fw") == controller("--abCD", "EFgh OK")
+    expect read_file_bytes("old") == before
   })
 }
 
@@ -73,6 +109,38 @@ test "it says why each patch doesn't apply" with scenarios {
       "sigpatch: the script doesn't apply, so nothing was written",
     ]
     expect is_untouched()
+  })
+}
+
+test "a signature's occurrences count even if they overlap" with scenarios {
+  with_tool(() => {
+    script = patch_text("padding", "NN", 0, "N", "M") + patch_text("version", "v2.", 3, "1", "2")
+    lines: List<Text> = [
+      "padding: signature found 6 times, at 0x000028 (code, address 0x00001000), "
+        + "0x000029 (code, address 0x00001001), 0x00002a (code, address 0x00001002), "
+        + "0x00002b (code, address 0x00001003) and 2 more",
+      "version: signature found at 0x000030 (text, address 0x00002000)",
+    ]
+    expect_unfit(controller("NNNNNNN-", "v2.1 OK"), script, lines, "more than once")
+  })
+}
+
+test "two patches can't share a byte, even if they agree on it" with scenarios {
+  with_tool(() => {
+    script = patch_text("first", "ab", 0, "abc", "ABC") + patch_text("second", "cd", 0, "cd", "CD")
+    lines: List<Text> = [
+      "first: signature found at 0x00002a (code, address 0x00001002)",
+      "second: signature found at 0x00002c (code, address 0x00001004)",
+    ]
+    expect_unfit(controller("--abcd", "efgh OK"), script, lines, "both would touch")
+  })
+}
+
+test "a patch can't begin in the header's last byte" with scenarios {
+  with_tool(() => {
+    script = patch_text("size", "--a", -1, "\u{7}-", "\u{6}-")
+    lines: List<Text> = ["size: signature found at 0x000028 (code, address 0x00001000)"]
+    expect_unfit(controller("--abcd", "efgh OK"), script, lines, "outside the sections")
   })
 }
 
