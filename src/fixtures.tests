@@ -1,5 +1,6 @@
 // Builds the inputs that several modules' tests use.
 import codec
+import fnv
 import ./script { Patch }
 
 // Returns an image with these sections, each given as its name, its address and its contents.
@@ -32,3 +33,7 @@ pub fn patch(signature: Str, offset: Int, from: Str, to: Str) -> Patch {
     replacement: to.bytes,
   }
 }
+
+// The name that Stet's library first writes a file under. Its digits are a hash of the file's own
+// name. A test in runs/temporary_names.tests checks this against the names that a run uses.
+pub fn temporary_name_of(name: Str) -> Text { ".{name}.{fnv.hash_64(name).hex(16)}.saving~" }

@@ -1,5 +1,6 @@
 import system { Disks, FakeDisk }
 import unix { FakeProcess }
+import ./fixtures { temporary_name_of }
 
 fn disk_with_image() -> FakeDisk {
   var disk = FakeDisk.new()
@@ -75,7 +76,7 @@ test "the backup from an interrupted run doesn't stop the next" {
   expect contents("backup") == "old" and contents("fw") == "new"
 }
 
-test "nor does a backup of this image that has been made read-only" {
+test "a read-only backup of this image doesn't stop the save" {
   Fs.files["backup"] = copy "old".bytes
   file_details.chmod("backup", 0o444)
   save_new_image()
@@ -120,22 +121,8 @@ test "the image can't be its own backup, by any name" {
   expect io.read_text("fw") == "old"
 }
 
-// Returns every name that's ever in the folder during a save, by stopping one at each change.
-fn names_during_a_save() -> List<Text> {
-  var names = Set<Text>()
-  for changes in 0..=20 {
-    var disk = disk_with_image()
-    disk.snapshot_at = changes
-    with Fs, Disk, Disks, FileInfo, FileControl = edit disk { save_new_image() }
-    names.extend(disk.at_snapshot().files.keys())
-  }
-
-  names.keys()
-}
-
 test "whichever of a save's own names the backup is given, the original is never lost" {
-  names = names_during_a_save()
-  expect names.size == 4  // The image, the backup and a temporary name for each.
+  names: List<Text> = ["fw", "backup", temporary_name_of("fw"), temporary_name_of("backup")]
   name = names[each(0..4)]
   if each(true, false) { Fs.files[name] = copy "old".bytes }
   is_by_link = each(true, false)
@@ -171,13 +158,6 @@ fn modes_after_save(mode: Int, umask: Int) -> (Int?, Int?) {
   (mode_of("fw"), mode_of("backup"))
 }
 
-test "a private image stays private, and so is its backup" {
-  file_details.chmod("fw", 0o600)
-  save_new_image()
-  expect file_details.metadata("fw", follow: true)?.mode == 0o600
-  expect file_details.metadata("backup", follow: true)?.mode == 0o600
-}
-
 test "permissions, worked by hand" {
   (mode, umask, backup) = each(
     (0o644, 0o022, 0o644),
@@ -186,6 +166,7 @@ test "permissions, worked by hand" {
     (0o755, 0o000, 0o644),
     (0o444, 0o022, 0o644),
     (0o644, 0o077, 0o600),
+    (0o600, 0o022, 0o600),
   )
   expect modes_after_save(mode, umask) == (mode, backup)
 }
@@ -285,18 +266,16 @@ test "the output can't be the image, by any name" {
 }
 
 test "the image isn't removed for having the name that the output is first written under" {
-  name = names_during_a_save().first_where(it => it.starts_with(".backup")) else panic("no draft")
+  name = temporary_name_of("out")
   Fs.files[name] = copy "old".bytes
   file_details.make_symlink_below(io.Folder.open_to_edit("."), "link", name)
   image = if each(true, false) { "link" } else { name }
-  expect save_output(system.any_path(image), "fix", "backup", "new") fails :name_is_temporary(
-    :image
-  )
-  expect contents(name) == "old" and contents("backup") is none
+  expect save_output(system.any_path(image), "fix", "out", "new") fails :name_is_temporary(:image)
+  expect contents(name) == "old" and contents("out") is none
 }
 
 test "a link is refused if it has a temporary name, or names a link that has one" {
-  name = ".other.af63df4c8601f1a5.saving~"
+  name = temporary_name_of("other")
   folder = io.Folder.open_to_edit(".")
   file_details.make_symlink_below(folder, name, "fw")
   file_details.make_symlink_below(folder, "link", name)
@@ -310,13 +289,13 @@ test "a link is refused if it has a temporary name, or names a link that has one
 }
 
 test "a link further along the way to the image isn't removed for having a temporary name" {
-  name = names_during_a_save().first_where(it => it.starts_with(".backup")) else panic("no draft")
+  name = temporary_name_of("to")
   folder = io.Folder.open_to_edit(".")
   file_details.make_symlink_below(folder, name, "fw")
   file_details.make_symlink_below(folder, "second", name)
   file_details.make_symlink_below(folder, "first", "second")
-  expect save("first", "fix", "backup", "old", "new") fails :backup_failed(_)
-  expect save_output("first", "fix", "backup", "new") fails :output_failed(_)
+  expect save("first", "fix", "to", "old", "new") fails :backup_failed(_)
+  expect save_output("first", "fix", "to", "new") fails :output_failed(_)
   expect io.read_text("first") == "old"
 }
 

@@ -1,7 +1,7 @@
 // Runs with --output.
 import file_details
 import server/scenarios { CommandResult, read_file_bytes, run_command, write_file }
-import ../fixtures { patch_text }
+import ../fixtures { patch_text, temporary_name_of }
 import ./harness {
   copy_file, expect_refused, expect_run, found_in_original, is_untouched, original, patched,
   pending_in_original, with_tool,
@@ -71,14 +71,14 @@ test "a longer file on a memory stick is replaced, and a refused run then leaves
 
 test "it says why the output can't be written" with scenarios {
   with_tool(() => {
-    draft = ".fw.08985107b541c5aa.saving~"
-    write_file(draft, original())
+    leftover = temporary_name_of("fw")
+    write_file(leftover, original())
     write_file("stick/locked", "older")
     set_mode("stick/locked", 0o444)
     cases = [
       ("fw", "fw", 2, "fw: the output can't be the image itself, so use --backup to replace it"),
       ("fw", "stick", 2, "stick: the output has to be a regular file"),
-      (draft, "fw", 2, "{draft}: that name is kept for temporary files, so rename the image"),
+      (leftover, "fw", 2, "{leftover}: that name is kept for temporary files, so rename the image"),
       ("fw", "lost/out", 3, "writing the result failed: lost/out: no such file or folder"),
       ("fw", "stick/locked", 3, "writing the result failed: stick/locked: access is denied"),
     ]
@@ -87,7 +87,7 @@ test "it says why the output can't be written" with scenarios {
       expect outcome.exit_code == exit_code and outcome.stderr == "sigpatch: {message}\n"
     }
 
-    expect is_untouched() and read_file_bytes(draft) == original()
+    expect is_untouched() and read_file_bytes(leftover) == original()
     expect read_file_bytes("stick/locked") == "older".bytes
   })
 }

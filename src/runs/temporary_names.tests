@@ -4,29 +4,29 @@ import io
 import sim
 import system { FakeDisk }
 import server/scenarios { read_file_bytes, run_command, write_file }
+import ../fixtures { temporary_name_of }
 import ./harness {
   copy_file, expect_refused, expect_run, file_names, is_untouched, original, patched,
   pending_in_original, with_tool,
 }
 
-// Returns every name that's ever in the folder during a run, by pausing one at each operation.
-fn names_during_runs() -> List<Text> {
+// Returns every name that's ever in the folder during the run, by pausing it at each operation.
+fn names_during(command: Str, has_destination: Bool) -> Set<Text> {
   var names = Set<Text>()
-  for option in ["--backup", "--output"] {
-    for operation in 1..=100 {
-      write_file("fw", original())
-      (_, seen) = sim.pause_at_file_operation(
-        operation,
-        1m,
-        () => run_command("fw fix {option} to"),
-        _ => file_names(),
-      )
-
-      names.extend(seen else break)
-    }
+  for operation in 1..=100 {
+    write_file("fw", original())
+    if has_destination { write_file("to", original()) } else { scenarios.remove_file("to") }
+    (_, seen) =
+      sim.pause_at_file_operation(operation, 1m, () => run_command(command), _ => file_names())
+    names.extend(seen else return names)
   }
 
-  names.keys()
+  panic("the run has more operations than were tried")
+}
+
+// Every name that's used in saving a backup or an output as `to`.
+fn own_names() -> List<Text> {
+  ["fw", "fix", "to", temporary_name_of("fw"), temporary_name_of("to")]
 }
 
 // How a command line names a file.
@@ -67,9 +67,9 @@ fn expect_no_loss(files: (Str, Str, Str), ways: (Way, Way), option: Str, fix: [u
   write_file(files.1, fix)
   image = name_for(files.0, ways.0, "image")
   script = name_for(files.1, ways.0, "script")
-  target = name_for(files.2, ways.1, "target")
+  destination = name_for(files.2, ways.1, "destination")
 
-  exit_code = run_command("{image} {script} {option} {target}").exit_code
+  exit_code = run_command("{image} {script} {option} {destination}").exit_code
   if files == ("fw", "fix", "to") { expect exit_code == 0 }  // So not everything is refused.
   is_replaced = exit_code == 0 and option == "--backup"
   expect contents_at(script) == fix
@@ -83,14 +83,25 @@ fn expect_no_loss(files: (Str, Str, Str), ways: (Way, Way), option: Str, fix: [u
     expect run_command("later later-fix --output {other}").exit_code == 0
   }
 
-  expect contents_at(target) == if is_replaced { original() } else { patched() }
+  expect contents_at(destination) == if is_replaced { original() } else { patched() }
 }
 
-test "a run that writes refuses a file with a hidden name, and a check reads it" with scenarios {
+test "a run uses no names but its files', and a temporary one for each that it writes"
+    with scenarios {
+  run_as_written()
+  has_destination = each(false, true)
   with_tool(() => {
-    image = ".b.af63df4c8601f1a5.saving~"
-    script = ".o.af63e24c8601f6be.saving~"
-    new = ".fw.08985107b541c5aa.saving~"
+    expect names_during("fw fix --backup to", has_destination) == Set.of(own_names())
+    expect names_during("fw fix --output to", has_destination)
+      == Set.of(own_names().filter(name => name != temporary_name_of("fw")))
+  })
+}
+
+test "a run that writes refuses a file with a temporary name, and a check reads it" with scenarios {
+  with_tool(() => {
+    image = temporary_name_of("b")
+    script = temporary_name_of("o")
+    new = temporary_name_of("fw")
     copy_file("fw", image)
     copy_file("fix", script)
     cases = [
@@ -115,7 +126,7 @@ test "a run that writes refuses a file with a hidden name, and a check reads it"
 
 test "the backup can't have the name that the new image is first written under" with scenarios {
   with_tool(() => {
-    expect run_command("fw fix --backup .fw.08985107b541c5aa.saving~").exit_code == 2
+    expect run_command("fw fix --backup {temporary_name_of("fw")}").exit_code == 2
     expect is_untouched()
   })
 }
@@ -126,13 +137,12 @@ test "whichever of a run's own names its files have, none of them is lost" with 
   option = each("--backup", "--output")
   with_tool(() => {
     fix = read_file_bytes("fix") else panic("there's no script")
-    names = names_during_runs()
-    expect names.size == 5  // The three files, and a temporary name for each that's written.
+    names = own_names()
     for image in names {
       for script in names.filter(it => it != image) {
-        for target in names {
+        for destination in names {
           scenarios.main_host().edit_disk(disk => { disk = FakeDisk.new() })
-          expect_no_loss((image, script, target), ways, option, fix)
+          expect_no_loss((image, script, destination), ways, option, fix)
         }
       }
     }
