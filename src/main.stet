@@ -34,12 +34,12 @@ Options is cli.Cli {
   image as "IMAGE", script as "SCRIPT", backup as "--backup FILE", output as "--output FILE"
 }
 
-// Files are only written by `save` and `save_output`.
-claim never uses files except [files.read, saving.save, saving.save_output]
+// Files are only written by `back_up_and_replace` and `save_output`.
+claim never uses files except [files.read, saving.back_up_and_replace, saving.save_output]
 
-// `save` is given the files that the command line names, and never by a check. The script is by
-// then known to apply to what the image held, or with --undo, to be undone.
-claim before saving.save(image_path, script_path, backup_path, original, changed) {
+// `back_up_and_replace` is given the files that the command line names, and never by a check. The
+// script is by then known to apply to what the image held, or with --undo, to be undone.
+claim before saving.back_up_and_replace(image_path, script_path, backup_path, original, changed) {
   any cli.read<Options>(_, _, _, _, _) returned options {
     not options.check
       and options.output is none
@@ -51,8 +51,8 @@ claim before saving.save(image_path, script_path, backup_path, original, changed
   }
 }
 
-// `save_output` is given the files that the command line names, and the same result that `save`
-// would be.
+// `save_output` is given the files that the command line names, and the same result that
+// `back_up_and_replace` would be.
 claim before saving.save_output(image_path, script_path, output_path, changed) {
   any cli.read<Options>(_, _, _, _, _) returned options {
     not options.check
@@ -146,7 +146,13 @@ fn run(options: Options) -> u8 fails Failure | TooManySignatures {
   }
 
   contents = if options.output is none {
-    saving.save(options.image.path(), options.script.path(), file.path(), image, changed) catch e {
+    saving.back_up_and_replace(
+      options.image.path(),
+      options.script.path(),
+      file.path(),
+      image,
+      changed,
+    ) catch e {
       fail save_failure(e, options, direction, file.text())
     }
 
@@ -217,7 +223,7 @@ fn print_report(text: Str) fails Failure {
 }
 
 fn save_failure(
-  failure: saving.NotSaved,
+  failure: saving.ImageNotReplaced,
   options: Options,
   direction: Direction,
   backup: Str,
@@ -247,12 +253,12 @@ fn output_failure(failure: saving.OutputNotSaved, options: Options, output: Str)
   }
 }
 
-fn temporary_failure(role: saving.Role, options: Options, target: Str) -> Failure {
+fn temporary_failure(role: saving.Role, options: Options, destination: Str) -> Failure {
   (name, advice) = match role {
     :image => (options.image.text(), "rename the image")
     :script => (options.script.text(), "rename the script")
-    :target if options.output is none => (target, "choose another for the backup")
-    :target => (target, "choose another for the output")
+    :destination if options.output is none => (destination, "choose another for the backup")
+    :destination => (destination, "choose another for the output")
   }
 
   :bad_input("{name}: that name is kept for temporary files, so {advice}")
@@ -266,9 +272,9 @@ fn report_error(exit_code: u8, message: Str) -> u8 {
 fn main() -> u8 {
   // Each exit code is only given for its own reasons. So a script that can be applied or undone as
   // asked is saved, unless one of the reasons for 2 or 3 gets in the way.
-  claim result <= 4 and saving.save.calls.size + saving.save_output.calls.size <= 1
+  claim result <= 4 and saving.back_up_and_replace.calls.size + saving.save_output.calls.size <= 1
   claim (result == 0)
-    == (saving.save returned _
+    == (saving.back_up_and_replace returned _
       or saving.save_output returned _
       or was_checked(:applicable)
       or cli.read<Options> failed cli.Error { reason: :help, .. })
@@ -281,14 +287,16 @@ fn main() -> u8 {
     cli.read<Options> failed _
       or (any cli.read<Options> returned options { is_input_bad(options) })
       or search.find_all failed _
-      or saving.save failed (:backup_is_image | :backup_exists | :name_is_temporary(_))
+      or saving.back_up_and_replace failed (:backup_is_image
+        | :backup_exists
+        | :name_is_temporary(_))
       or saving.save_output failed (:output_is_image | :output_is_script | :output_is_not_file)
       or saving.save_output failed :name_is_temporary(_)
   }
 
   claim if result == 3 {
     io.write_stdout failed _
-      or saving.save failed (:backup_failed(_) | :replace_failed(_))
+      or saving.back_up_and_replace failed (:backup_failed(_) | :replace_failed(_))
       or saving.save_output failed :output_failed(_)
   }
 

@@ -6,10 +6,10 @@ import file_trees
 import io
 import unix { ProcessControl }
 
-// One of a run's files. The target is its backup or its output.
-pub type Role = image | script | target
+// One of a run's files. The destination is its backup or its output.
+pub type Role = image | script | destination
 
-pub type NotSaved =
+pub type ImageNotReplaced =
   | backup_is_image
   | backup_exists
   | name_is_temporary(Role)
@@ -24,14 +24,15 @@ pub type OutputNotSaved =
   | output_failed(io.Error)
 
 // Each file is written under a temporary name, synced and then renamed, so neither is ever partial.
-pub fn save(image: Path, script: Path, backup: Path, original: [u8], patched: [u8]) fails NotSaved {
+pub fn back_up_and_replace(image: Path, script: Path, backup: Path, original: [u8], changed: [u8])
+    fails ImageNotReplaced {
   claim never uses files except [files.read, Snapshot.replace_if_unchanged, io.sync, io.sync_parent]
 
   // Each write is the original going to the backup, or else comes after the backup is on the disk.
   claim before Snapshot.replace_if_unchanged(seen, path, bytes) {
     is_backup =
       path == backup and bytes == original and (seen.bytes is none or seen.bytes == original)
-    is_image = path == image and bytes == patched and seen.bytes == original
+    is_image = path == image and bytes == changed and seen.bytes == original
     io.is_same_file(backup, image) returned false
       and (is_backup or (is_image and is_backed_up(backup, original)))
   }
@@ -43,7 +44,7 @@ pub fn save(image: Path, script: Path, backup: Path, original: [u8], patched: [u
   claim before io.read(_, max_bytes) { max_bytes <= original.size }
 
   claim if succeeds {
-    is_backed_up(backup, original) and was_written(image, patched)
+    is_backed_up(backup, original) and was_written(image, changed)
   }
 
   // It only gives up for the reason that it gives.
@@ -71,16 +72,18 @@ pub fn save(image: Path, script: Path, backup: Path, original: [u8], patched: [u
   if temporary is some(role) { fail :name_is_temporary(role) }
 
   write_backup(backup, original, image)
-  replace_image(image, original, patched)
+  replace_image(image, original, changed)
 }
 
-fn write_backup(backup: Path, original: [u8], image: Path) fails NotSaved {
+fn write_backup(backup: Path, original: [u8], image: Path) fails ImageNotReplaced {
   {
     // It would pass for a good backup below, and then be patched.
-    if io.is_same_file(backup, image) { fail NotSaved.backup_is_image }
+    if io.is_same_file(backup, image) { fail ImageNotReplaced.backup_is_image }
 
     // Reading a named pipe would wait forever.
-    if io.stat(backup) is some(stat) and stat.kind is not :file { fail NotSaved.backup_exists }
+    if io.stat(backup) is some(stat) and stat.kind is not :file {
+      fail ImageNotReplaced.backup_exists
+    }
 
     target = file_details.resolve_link(backup)
 
@@ -88,7 +91,7 @@ fn write_backup(backup: Path, original: [u8], image: Path) fails NotSaved {
     // have synced it.
     existing = missing_or_original(backup, original)
     spare_owner_from_umask()
-    mode = backup_mode(image)
+    mode = new_file_mode(image)
     existing.replace_if_unchanged(backup, original, mode) catch e {
       if existing.bytes is none or e.reason is not :denied | :read_only { fail e }
 
@@ -102,65 +105,71 @@ fn write_backup(backup: Path, original: [u8], image: Path) fails NotSaved {
 }
 
 // Returns what's at the backup's name, or fails if that's anything other than the original.
-fn missing_or_original(backup: Path, original: [u8]) -> Snapshot fails NotSaved | io.Error {
+fn missing_or_original(backup: Path, original: [u8]) -> Snapshot fails ImageNotReplaced | io.Error {
   existing = file_changes.snapshot(
     backup, original.size,
   ) catch io.Error { reason: :too_large, .. } {
-    fail NotSaved.backup_exists
+    fail ImageNotReplaced.backup_exists
   }
 
-  if existing.bytes is some(bytes) and bytes != original { fail NotSaved.backup_exists }
+  if existing.bytes is some(bytes) and bytes != original { fail ImageNotReplaced.backup_exists }
   existing
 }
 
 // This save or a later one would remove a file with a temporary name, as a killed run's leftover.
-fn find_temporary(image: Path, script: Path, target: Path) -> Role? fails io.Error {
-  if is_temporary(image) { return :image }
-  if is_temporary(script) { return :script }
-  if is_temporary(target) or would_create_temporary(target) { return :target }
+fn find_temporary(image: Path, script: Path, destination: Path) -> Role? fails io.Error {
+  if has_or_leads_to_temporary_name(image) { return :image }
+  if has_or_leads_to_temporary_name(script) { return :script }
+  if has_or_leads_to_temporary_name(destination) or would_create_temporary(destination) {
+    return :destination
+  }
+
   none
 }
 
 // This follows links as a read does. `resolve_link` follows them as a save does, and so stops at
 // /dev/stdin, and warns of a denied write at a link that's fine to read through.
-fn is_temporary(file: Path) -> Bool fails io.Error {
-  if has_temporary_name(file) { return true }
+fn has_or_leads_to_temporary_name(file: Path) -> Bool fails io.Error {
+  if is_own_name_temporary(file) { return true }
 
   // Only a link can lead to another name. A plain file may be too deep to have a real path.
   if file_details.metadata(file, follow: false)?.kind is not some(:link) { return false }
 
   // The limits hide a link's text in /proc, and any links further on. No save removes a link.
   next = file_details.link_target(file) catch io.Error { reason: :denied, .. } { [] }
-  if ends_in_temporary_name(next) { return true }
+  if is_link_target_temporary(next) { return true }
 
   // A link to a pipe, or to nothing, has no real path.
   last = io.real_path(file) catch io.Error { reason: :missing, .. } { return false }
-  ends_in_temporary_name(last.bytes)
+  is_link_target_temporary(last.bytes)
 }
 
-fn would_create_temporary(target: Path) -> Bool fails io.Error {
-  if io.stat(target) is not none { return false }
+fn would_create_temporary(destination: Path) -> Bool fails io.Error {
+  if io.stat(destination) is not none { return false }
 
   // If a save wouldn't follow the link, it fails too, and says why.
-  file = file_details.resolve_link(target) catch io.Error { reason: :denied, .. } { return false }
-  has_temporary_name(file)
+  file = file_details.resolve_link(destination) catch io.Error { reason: :denied, .. } {
+    return false
+  }
+
+  is_own_name_temporary(file)
 }
 
-fn has_temporary_name(file: Path) -> Bool {
+fn is_own_name_temporary(file: Path) -> Bool {
   file.name() is some(name) and file_trees.is_unfinished(name.bytes)
 }
 
-fn ends_in_temporary_name(path: [u8]) -> Bool {
-  file_trees.is_unfinished(path.cut_last('/').1 else path)
+fn is_link_target_temporary(target: [u8]) -> Bool {
+  file_trees.is_unfinished(target.cut_last('/').1 else target)
 }
 
-// A private image gets a private backup. Its owner can always read it, and write it again.
-fn backup_mode(image: Path) -> Int fails io.Error {
+// A private image gets a private backup or output, which its owner can always read and write.
+fn new_file_mode(image: Path) -> Int fails io.Error {
   metadata = file_details.metadata(image, follow: true) else fail io.error(image, :missing)
   (metadata.mode & 0o666) | 0o600
 }
 
-// A umask such as 0222 would take the owner's bits off the backup. Its other bits stay as they are.
+// A umask such as 0222 would take the owner's bits off a new file. Its other bits stay as they are.
 fn spare_owner_from_umask() {
   umask = ProcessControl.umask(0o077)  // Setting it is the only way to read it.
   _ = ProcessControl.umask(umask & 0o077)
@@ -168,8 +177,8 @@ fn spare_owner_from_umask() {
 
 // This fails if the image has changed since it was read, since the backup wouldn't have that
 // change.
-fn replace_image(image: Path, original: [u8], patched: [u8]) fails NotSaved {
-  Snapshot { bytes: original }.replace_if_unchanged(image, patched) catch e {
+fn replace_image(image: Path, original: [u8], changed: [u8]) fails ImageNotReplaced {
+  Snapshot { bytes: original }.replace_if_unchanged(image, changed) catch e {
     fail :replace_failed(e)
   }
 }
@@ -220,7 +229,7 @@ pub fn save_output(image: Path, script: Path, output: Path, changed: [u8]) fails
     was_nothing_written() and [image, script, output].any(file => was_found_temporary(file))
   }
 
-  claim if fails :output_failed(_) { has_disk_failed() or io.save_with failed _ }
+  claim if fails :output_failed(_) { has_disk_failed() }
 
   {
     if find_temporary(image, script, output) is some(role) {
@@ -233,7 +242,7 @@ pub fn save_output(image: Path, script: Path, output: Path, changed: [u8]) fails
 
     spare_owner_from_umask()
     match io.stat(output) {
-      none => Snapshot { bytes: none }.replace_if_unchanged(output, changed, backup_mode(image))
+      none => Snapshot { bytes: none }.replace_if_unchanged(output, changed, new_file_mode(image))
       some(stat) if stat.kind is :file => replace_output(output, changed)
       some(_) => fail OutputNotSaved.output_is_not_file
     }
@@ -271,27 +280,27 @@ spec fn was_synced(backup: Path) -> Bool {
   }
 }
 
-spec fn are_names_ordinary(image: Path, script: Path, target: Path) -> Bool {
+spec fn are_names_ordinary(image: Path, script: Path, destination: Path) -> Bool {
   is_ordinary(image)
     and is_ordinary(script)
-    and is_ordinary(target)
-    and would_create_temporary(target) returned false
+    and is_ordinary(destination)
+    and would_create_temporary(destination) returned false
 }
 
 spec fn is_ordinary(file: Path) -> Bool {
-  not has_temporary_name(file) and is_temporary(file) returned false
+  not is_own_name_temporary(file) and has_or_leads_to_temporary_name(file) returned false
 }
 
 spec fn was_found_temporary(file: Path) -> Bool {
-  has_temporary_name(file)
+  is_own_name_temporary(file)
     or (any file_details.link_target(path) returned next {
-      path == file and ends_in_temporary_name(next)
+      path == file and is_link_target_temporary(next)
     })
     or (any io.real_path(path) returned last {
-      path == file and ends_in_temporary_name(last.bytes)
+      path == file and is_link_target_temporary(last.bytes)
     })
     or any file_details.resolve_link(path) returned last {
-      path == file and has_temporary_name(last)
+      path == file and is_own_name_temporary(last)
     }
 }
 
@@ -318,6 +327,7 @@ spec fn has_disk_failed() -> Bool {
     or file_details.metadata failed _
     or file_details.metadata returned none
     or Snapshot.replace_if_unchanged failed _
+    or io.save_with failed _
     or io.sync failed _
     or io.sync_parent failed _
 }

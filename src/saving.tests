@@ -11,7 +11,7 @@ fn disk_with_image() -> FakeDisk {
 with Fs, Disk, Disks, FileInfo, FileControl = disk_with_image(),
   Process, ProcessControl = FakeProcess {}
 
-fn save_new_image() { save("fw", "fix", "backup", "old", "new") }
+fn save_new_image() { back_up_and_replace("fw", "fix", "backup", "old", "new") }
 
 fn contents(name: Str) -> Text? { Fs.files.get(name)?.utf8_lossy() }
 
@@ -93,7 +93,7 @@ test "any readable copy of the original will do as the backup, and then outlasts
   file_details.chmod("archive", each(0o555, 0o755))
   backup: Path = if each(true, false) { "link" } else { "archive/fw" }
 
-  save("fw", "fix", backup, "old", "new")
+  back_up_and_replace("fw", "fix", backup, "old", "new")
   expect mode_of("archive/fw") == mode
   Disk.restart(each(0..3))
   expect contents("archive/fw") == "old" and contents("fw") == "new"
@@ -110,14 +110,20 @@ test "if a read-only backup can't be synced, the image is left alone" {
 test "a new backup that may not be written stops the save" {
   io.make_folders("archive")
   file_details.chmod("archive", 0o555)
-  expect save("fw", "fix", "archive/fw", "old", "new") fails :backup_failed(_)
+  expect back_up_and_replace("fw", "fix", "archive/fw", "old", "new") fails :backup_failed(_)
   expect contents("fw") == "old"
 }
 
 test "the image can't be its own backup, by any name" {
   file_details.make_symlink("fw", "soft")
   file_details.make_hard_link("fw", "hard")
-  expect save("fw", "fix", "./{each("fw", "soft", "hard")}", "old", "new") fails :backup_is_image
+  expect back_up_and_replace(
+    "fw",
+    "fix",
+    "./{each("fw", "soft", "hard")}",
+    "old",
+    "new",
+  ) fails :backup_is_image
   expect io.read_text("fw") == "old"
 }
 
@@ -133,7 +139,7 @@ test "whichever of a save's own names the backup is given, the original is never
   backup = if is_by_link { "link" } else { name }
 
   // The path is made as a command line's is, since a save follows no link in one made from data.
-  save("fw", "fix", system.any_path(backup), "old", "new") catch _ {
+  back_up_and_replace("fw", "fix", system.any_path(backup), "old", "new") catch _ {
     expect contents("fw") == "old"
     return
   }
@@ -188,7 +194,7 @@ test "the backup's owner can read and write it, whatever the umask" {
 test "an image that's reached by a link gives the backup its own permissions, and not the link's" {
   file_details.chmod("fw", 0o640)
   file_details.make_symlink("fw", "link")
-  save("link", "fix", "backup", "old", "new")
+  back_up_and_replace("link", "fix", "backup", "old", "new")
   expect mode_of("fw") == 0o640 and mode_of("backup") == 0o640
 }
 
@@ -248,10 +254,10 @@ test "an output that's a link stays one, whether or not its file exists yet" {
 test "the output can't be a folder or a named pipe, or a link to one" {
   io.make_folders("folder")
   file_details.make_pipe("pipe", 0o600)
-  target: Path = if each(true, false) { "folder" } else { "pipe" }
-  file_details.make_symlink(target, "out")
+  output: Path = if each(true, false) { "folder" } else { "pipe" }
+  file_details.make_symlink(output, "out")
   changes = Fs.changes_tried
-  expect save_output("fw", "fix", target, "new") fails :output_is_not_file
+  expect save_output("fw", "fix", output, "new") fails :output_is_not_file
   expect save_new_output() fails :output_is_not_file
   expect Fs.changes_tried == changes
 }
@@ -281,10 +287,10 @@ test "a link is refused if it has a temporary name, or names a link that has one
   file_details.make_symlink_below(folder, "link", name)
   link = system.any_path(if each(true, false) { "link" } else { name })
   changes = Fs.changes_tried
-  expect save(link, "fix", "backup", "old", "new") fails :name_is_temporary(:image)
-  expect save("fw", link, "backup", "old", "new") fails :name_is_temporary(:script)
-  expect save("fw", "fix", link, "old", "new") fails :name_is_temporary(:target)
-  expect save_output("fw", "fix", link, "new") fails :name_is_temporary(:target)
+  expect back_up_and_replace(link, "fix", "backup", "old", "new") fails :name_is_temporary(:image)
+  expect back_up_and_replace("fw", link, "backup", "old", "new") fails :name_is_temporary(:script)
+  expect back_up_and_replace("fw", "fix", link, "old", "new") fails :name_is_temporary(:destination)
+  expect save_output("fw", "fix", link, "new") fails :name_is_temporary(:destination)
   expect Fs.changes_tried == changes
 }
 
@@ -294,7 +300,7 @@ test "a link further along the way to the image isn't removed for having a tempo
   file_details.make_symlink_below(folder, name, "fw")
   file_details.make_symlink_below(folder, "second", name)
   file_details.make_symlink_below(folder, "first", "second")
-  expect save("first", "fix", "to", "old", "new") fails :backup_failed(_)
+  expect back_up_and_replace("first", "fix", "to", "old", "new") fails :backup_failed(_)
   expect save_output("first", "fix", "to", "new") fails :output_failed(_)
   expect io.read_text("first") == "old"
 }
