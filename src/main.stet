@@ -14,6 +14,7 @@ import ./saving
 import ./script { Patch }
 import ./search { TooManySignatures }
 import ./status
+import ./temporary_names { Role }
 import ./undo
 
 // Applies a patch script to a firmware image. Nothing is written unless all of it applies.
@@ -253,7 +254,7 @@ fn output_failure(failure: saving.OutputNotSaved, options: Options, output: Str)
   }
 }
 
-fn temporary_failure(role: saving.Role, options: Options, destination: Str) -> Failure {
+fn temporary_failure(role: Role, options: Options, destination: Str) -> Failure {
   (name, advice) = match role {
     :image => (options.image.text(), "rename the image")
     :script => (options.script.text(), "rename the script")
