@@ -14,7 +14,6 @@ import ./saving
 import ./script { Patch }
 import ./search { TooManySignatures }
 import ./status
-import ./temporary_names { Role }
 import ./undo
 
 // Applies a patch script to a firmware image. Nothing is written unless all of it applies.
@@ -33,6 +32,17 @@ data Options {
 
 Options is cli.Cli {
   image as "IMAGE", script as "SCRIPT", backup as "--backup FILE", output as "--output FILE"
+}
+
+// The kinds of run. The two that write may apply the script or undo it.
+type Kind = check | in_place(Direction, backup: cli.File) | to_output(Direction, output: cli.File)
+
+fn Options.kind(self) -> Kind {
+  if @check { return :check }
+
+  direction = if @undo { Direction.undo } else { Direction.apply }
+  if @output is some(output) { return :to_output(direction, output) }
+  :in_place(direction, @backup else panic("Options needs one of the three"))
 }
 
 // Files are only written by `back_up_and_replace` and `save_output`.
@@ -138,38 +148,19 @@ fn run(options: Options) -> u8 fails Failure | TooManySignatures {
   source = io.read(options.script.path()) catch e { fail Failure.bad_input(e.unquoted()) }
   patches = script.parse(source) catch e { fail Failure.bad_input("{options.script.text()}: {e}") }
 
-  // A check is the only kind of run that has neither a backup nor an output.
-  file = (options.backup else options.output) else return check_script(image, layout, patches)
-  (direction, changed) = if options.undo {
-    (Direction.undo, undo_script(image, layout, patches))
-  } else {
-    (Direction.apply, apply_script(image, layout, patches))
-  }
-
-  contents = if options.output is none {
-    saving.back_up_and_replace(
-      options.image.path(),
-      options.script.path(),
-      file.path(),
-      image,
-      changed,
-    ) catch e {
-      fail save_failure(e, options, direction, file.text())
+  match options.kind() {
+    :check => check_script(image, layout, patches)
+    :in_place(direction, backup) => {
+      changed = change_image(direction, image, layout, patches)
+      save_in_place(options, direction, backup, image, changed)
+      report_success(report.done(direction, patches, direction.backed_up, backup.text()))
     }
-
-    direction.backed_up
-  } else {
-    saving.save_output(options.image.path(), options.script.path(), file.path(), changed) catch e {
-      fail output_failure(e, options, file.text())
+    :to_output(direction, output) => {
+      changed = change_image(direction, image, layout, patches)
+      save_to_output(options, output, changed)
+      report_success(report.done(direction, patches, "the result", output.text()))
     }
-
-    "the result"
   }
-
-  // This goes to standard error, so that losing it can't make a finished job look like a failure.
-  done = "{direction.done} {patches.size.with_noun("patch", "patches")}"
-  io.print_error("sigpatch: {done}; {contents} is in {file.text()}")
-  0
 }
 
 // Reports each patch's state, and returns the verdict's exit code.
@@ -178,6 +169,14 @@ fn check_script(image: [u8], layout: Layout, patches: [Patch]) -> u8
   findings = status.examine(image, layout.header_size, patches)
   print_report(report.states(layout, patches, findings))
   findings.verdict.exit_code
+}
+
+fn change_image(direction: Direction, image: [u8], layout: Layout, patches: [Patch]) -> List<u8>
+    fails Failure | TooManySignatures {
+  match direction {
+    :apply => apply_script(image, layout, patches)
+    :undo => undo_script(image, layout, patches)
+  }
 }
 
 // Reports where the signatures are, and returns the patched image.
@@ -217,52 +216,48 @@ fn undo_script(image: [u8], layout: Layout, patches: [Patch]) -> List<u8>
   }
 }
 
+fn save_in_place(
+  options: Options,
+  direction: Direction,
+  backup: cli.File,
+  original: [u8],
+  changed: [u8],
+) fails Failure {
+  saving.back_up_and_replace(
+    options.image.path(),
+    options.script.path(),
+    backup.path(),
+    original,
+    changed,
+  ) catch e {
+    message = report.explain_not_replaced(e, direction, options.file_names(backup))
+    if e is :backup_failed(_) | :replace_failed(_) { fail :write_failed(message) }
+    fail :bad_input(message)
+  }
+}
+
+fn save_to_output(options: Options, output: cli.File, changed: [u8]) fails Failure {
+  saving.save_output(options.image.path(), options.script.path(), output.path(), changed) catch e {
+    message = report.explain_output_not_saved(e, options.file_names(output))
+    if e is :output_failed(_) { fail :write_failed(message) }
+    fail :bad_input(message)
+  }
+}
+
+fn Options.file_names(self, destination: cli.File) -> report.FileNames {
+  report.FileNames { image: @image.text(), script: @script.text(), destination: destination.text() }
+}
+
 fn print_report(text: Str) fails Failure {
   io.write_stdout(text) catch e {
     fail :write_failed("the report was lost, so nothing was written: {e.unquoted()}")
   }
 }
 
-fn save_failure(
-  failure: saving.ImageNotReplaced,
-  options: Options,
-  direction: Direction,
-  backup: Str,
-) -> Failure {
-  match failure {
-    :backup_is_image => :bad_input("{backup}: the backup can't be the image itself")
-    :backup_exists =>
-      :bad_input("{backup}: it exists already, so choose another name for the backup")
-    :name_is_temporary(role) => temporary_failure(role, options, backup)
-    :backup_failed(e) =>
-      :write_failed("the backup failed, so the image is unchanged: {e.unquoted()}")
-    :replace_failed(e) => {
-      saved = "{direction.backed_up} is in {backup}"
-      :write_failed("{saved}, but replacing the image failed: {e.unquoted()}")
-    }
-  }
-}
-
-fn output_failure(failure: saving.OutputNotSaved, options: Options, output: Str) -> Failure {
-  match failure {
-    :output_is_image =>
-      :bad_input("{output}: the output can't be the image itself, so use --backup to replace it")
-    :output_is_script => :bad_input("{output}: the output can't be the script")
-    :output_is_not_file => :bad_input("{output}: the output has to be a regular file")
-    :name_is_temporary(role) => temporary_failure(role, options, output)
-    :output_failed(e) => :write_failed("writing the result failed: {e.unquoted()}")
-  }
-}
-
-fn temporary_failure(role: Role, options: Options, destination: Str) -> Failure {
-  (name, advice) = match role {
-    :image => (options.image.text(), "rename the image")
-    :script => (options.script.text(), "rename the script")
-    :destination if options.output is none => (destination, "choose another for the backup")
-    :destination => (destination, "choose another for the output")
-  }
-
-  :bad_input("{name}: that name is kept for temporary files, so {advice}")
+// This goes to standard error, so that losing it can't make a finished job look like a failure.
+fn report_success(message: Str) -> u8 {
+  io.print_error("sigpatch: {message}")
+  0
 }
 
 // Prints the message on standard error, with any control characters escaped, and returns the code.

@@ -1,10 +1,12 @@
-// What the technician is told about a script.
+// What the technician is told about a script, and about saving its result.
 
 import ./container { Layout }
 import ./patcher { Problem }
+import ./saving { ImageNotReplaced, OutputNotSaved }
 import ./script { Patch }
 import ./search { Occurrences }
 import ./status { Status }
+import ./temporary_names { Role }
 import ./undo
 
 const max_bytes_shown = 8
@@ -125,4 +127,50 @@ fn difference(expected: [u8], actual: [u8], start: Size, layout: Layout) -> Text
 fn excerpt(bytes: [u8]) -> Text {
   shown = bytes.first_items(max_bytes_shown).map(byte => byte.hex(2)).join(" ")
   if bytes.size > max_bytes_shown { "{shown} ..." } else { shown }
+}
+
+// Returns a line that says what was done, and that `contents` has been saved in `file`.
+pub fn done(direction: Direction, patches: [Patch], contents: Str, file: Str) -> Text {
+  "{direction.done} {patches.size.with_noun("patch", "patches")}; {contents} is in {file}"
+}
+
+// A run's files, as the command line names them. The destination is the backup or the output.
+pub data FileNames { image: Text, script: Text, destination: Text }
+
+pub fn explain_not_replaced(
+  failure: ImageNotReplaced,
+  direction: Direction,
+  names: FileNames,
+) -> Text {
+  backup = names.destination
+  match failure {
+    :backup_is_image => "{backup}: the backup can't be the image itself"
+    :backup_exists => "{backup}: it exists already, so choose another name for the backup"
+    :name_is_temporary(role) => explain_temporary_name(role, names, "backup")
+    :backup_failed(e) => "the backup failed, so the image is unchanged: {e.unquoted()}"
+    :replace_failed(e) =>
+      "{direction.backed_up} is in {backup}, but replacing the image failed: {e.unquoted()}"
+  }
+}
+
+pub fn explain_output_not_saved(failure: OutputNotSaved, names: FileNames) -> Text {
+  output = names.destination
+  match failure {
+    :output_is_image =>
+      "{output}: the output can't be the image itself, so use --backup to replace it"
+    :output_is_script => "{output}: the output can't be the script"
+    :output_is_not_file => "{output}: the output has to be a regular file"
+    :name_is_temporary(role) => explain_temporary_name(role, names, "output")
+    :output_failed(e) => "writing the result failed: {e.unquoted()}"
+  }
+}
+
+fn explain_temporary_name(role: Role, names: FileNames, destination_noun: Str) -> Text {
+  (name, advice) = match role {
+    :image => (names.image, "rename the image")
+    :script => (names.script, "rename the script")
+    :destination => (names.destination, "choose another for the {destination_noun}")
+  }
+
+  "{name}: that name is kept for temporary files, so {advice}"
 }
