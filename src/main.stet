@@ -166,9 +166,9 @@ fn run(options: Options) -> u8 fails Failure | TooManySignatures {
 // Reports each patch's state, and returns the verdict's exit code.
 fn check_script(image: [u8], layout: Layout, patches: [Patch]) -> u8
     fails Failure | TooManySignatures {
-  findings = status.examine(image, layout.header_size, patches)
-  print_report(report.states(layout, patches, findings))
-  findings.verdict.exit_code
+  status = status.examine(image, layout.header_size, patches)
+  print_report(report.states(layout, patches, status))
+  status.verdict.exit_code
 }
 
 fn change_image(direction: Direction, image: [u8], layout: Layout, patches: [Patch]) -> List<u8>
@@ -186,23 +186,11 @@ fn apply_script(image: [u8], layout: Layout, patches: [Patch]) -> List<u8>
   print_report(report.locations(:apply, layout, patches, found))
   patcher.apply(image, layout.header_size, patches, found) catch refusal {
     var reasons = refusal.problems.map(it => report.explain(:apply, it, image, layout, patches))
-    if is_already_applied(image, layout, patches) { reasons.push("the script is already applied") }
+    if undo.is_already_applied(image, layout.header_size, patches) {
+      reasons.push("the script is already applied")
+    }
+
     fail Failure.refused(:apply, reasons)
-  }
-}
-
-// If the search gives up, so would an undo. The script has been refused either way.
-fn is_already_applied(image: [u8], layout: Layout, patches: [Patch]) -> Bool {
-  claim if result { undo.can_be_undone(image, layout.header_size, patches) }
-  claim result
-    or search.find_all failed _
-    or not undo.can_be_undone(image, layout.header_size, patches)
-
-  {
-    found = patcher.find_signatures(image, undo.inverses(patches))
-    undo.would_succeed(image, layout.header_size, patches, found)
-  } catch TooManySignatures(_) {
-    false
   }
 }
 

@@ -46,12 +46,12 @@ fn location(layout: Layout, occurrences: Occurrences) -> Text {
 }
 
 // Returns a line for each patch, which says whether it's in the image, and then the verdict.
-pub fn states(layout: Layout, patches: [Patch], findings: Status) -> Text {
-  require findings.states.size == patches.size
+pub fn states(layout: Layout, patches: [Patch], status: Status) -> Text {
+  require status.states.size == patches.size
 
   var report = ""
   for index, patch in patches {
-    state = match findings.states[index] {
+    state = match status.states[index] {
       :pending(start) => "pending at {layout.describe(start)}"
       :applied(start) => "applied at {layout.describe(start)}"
       :unchanged(start) => "unchanged at {layout.describe(start)}"
@@ -61,7 +61,7 @@ pub fn states(layout: Layout, patches: [Patch], findings: Status) -> Text {
     report.add("{patch.name}: {state}\n")
   }
 
-  report + "{findings.verdict.sentence}\n"
+  report + "{status.verdict.sentence}\n"
 }
 
 // Returns lines that say why the script can't be undone.

@@ -55,7 +55,7 @@ fn state_of(patch: Patch, pending: Size?, applied: Size?) -> State {
   if pending is none { :applied(start) } else { :pending(start) }
 }
 
-// The rules, in the ticket's terms.
+// The rules that README.md gives under "Checking for a fix", in terms of the image's bytes.
 
 spec fn are_states_of(states: [State], image: [u8], header_size: Int, patches: [Patch]) -> Bool {
   inverses = undo.inverses_of(patches)

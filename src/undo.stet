@@ -54,6 +54,20 @@ pub fn would_succeed(image: [u8], header_size: Size, patches: [Patch], found: [O
   true
 }
 
+// Returns whether an undo would go through, doing its own search. If that gives up, so would an
+// undo, and the answer is false.
+pub fn is_already_applied(image: [u8], header_size: Size, patches: [Patch]) -> Bool {
+  claim if result { can_be_undone(image, header_size, patches) }
+  claim result or search.find_all failed _ or not can_be_undone(image, header_size, patches)
+
+  {
+    found = patcher.find_signatures(image, inverses(patches))
+    would_succeed(image, header_size, patches, found)
+  } catch TooManySignatures(_) {
+    false
+  }
+}
+
 // Returns the patches that would put the expected bytes back. Each has the patched signature, since
 // the script may have changed the signature itself.
 pub fn inverses(patches: [Patch]) -> List<Patch> {
@@ -88,7 +102,7 @@ fn overlay(edit signature: [u8], patch: Patch) {
   }
 }
 
-// The rules, in the ticket's terms.
+// The rules that README.md gives under "Undoing a fix", in terms of the image's bytes.
 
 spec fn overlaid(signature: [u8], patch: Patch) -> [u8] {
   range_list(0, signature.size)
