@@ -45,122 +45,38 @@ fn Options.kind(self) -> Kind {
   :in_place(direction, @backup else panic("Options needs one of the three"))
 }
 
-// Files are only written by `back_up_and_replace` and `save_output`.
-claim never uses files except [files.read, saving.back_up_and_replace, saving.save_output]
-
-// `back_up_and_replace` is given the files that the command line names, and never by a check. The
-// script is by then known to apply to what the image held, or with --undo, to be undone.
-claim before saving.back_up_and_replace(image_path, script_path, backup_path, original, changed) {
-  any cli.read<Options>(_, _, _, _, _) returned options {
-    not options.check
-      and options.output is none
-      and image_path == options.image.path()
-      and script_path == options.script.path()
-      and options.backup is some(backup)
-      and backup_path == backup.path()
-      and is_result(options, changed, original)
-  }
-}
-
-// `save_output` is given the files that the command line names, and the same result that
-// `back_up_and_replace` would be.
-claim before saving.save_output(image_path, script_path, output_path, changed) {
-  any cli.read<Options>(_, _, _, _, _) returned options {
-    not options.check
-      and options.backup is none
-      and image_path == options.image.path()
-      and script_path == options.script.path()
-      and options.output is some(output)
-      and output_path == output.path()
-      and any container.parse(original) returned _ { is_result(options, changed, original) }
-  }
-}
-
-spec fn is_result(options: Options, changed: [u8], original: [u8]) -> Bool {
-  was_image_read(options, original) and any script.parse(source) returned patches {
-    was_script_read(options, source) and is_as_asked(options, changed, original, patches)
-  }
-}
-
-spec fn is_as_asked(options: Options, changed: [u8], image: [u8], patches: [Patch]) -> Bool {
-  header_size = container.header_size_of(image)
-  if options.undo {
-    undo.can_be_undone(image, header_size, patches)
-      and undo.is_undone(changed, image, header_size, patches)
-  } else {
-    patcher.applies_cleanly(image, header_size, patches)
-      and patcher.is_patched(changed, image, patches)
-  }
-}
-
-spec fn was_read(file: cli.File, contents: [u8]) -> Bool {
-  any io.read(path, _) returned bytes { path == file.path() and bytes == contents }
-}
-
-spec fn was_image_read(options: Options, image: [u8]) -> Bool {
-  was_read(options.image, image) and any container.parse(bytes) returned _ { bytes == image }
-}
-
-// A script with a zero byte is never applied, undone or given a verdict.
-spec fn was_script_read(options: Options, source: [u8]) -> Bool {
-  was_read(options.script, source) and not source.has(0)
-}
-
-// The script can't do what was asked. For a check, it can be neither applied nor undone.
-spec fn is_script_unfit(options: Options) -> Bool {
-  any container.parse(image) returned _ {
-    header_size = container.header_size_of(image)
-    was_read(options.image, image) and any script.parse(source) returned patches {
-      was_script_read(options, source)
-        and (options.undo or not patcher.applies_cleanly(image, header_size, patches))
-        and if options.undo or options.check { not undo.can_be_undone(image, header_size, patches) }
-    }
-  }
-}
-
-// A check was asked for and printed, and this is the right verdict on its two files.
-spec fn was_checked(verdict: status.Verdict) -> Bool {
-  io.write_stdout returned _ and any cli.read<Options> returned options {
-    options.check and any container.parse(image) returned _ {
-      was_read(options.image, image) and any script.parse(source) returned patches {
-        was_script_read(options, source)
-          and verdict == status.verdict_on(image, container.header_size_of(image), patches)
-      }
-    }
-  }
-}
-
-spec fn is_input_bad(options: Options) -> Bool {
-  (any io.read(path, _) failed _ {
-    path == options.image.path() or path == options.script.path()
-  })
-    or (any container.parse(image) failed _ { was_read(options.image, image) })
-    or any script.parse(source) failed _ { was_read(options.script, source) }
-}
+// What the image and the script hold.
+data Inputs { image: List<u8>, layout: Layout, patches: List<Patch> }
 
 // The ways that a run can fail. Each one holds what the user is told.
 type Failure = refused(Direction, reasons: List<Text>) | bad_input(Text) | write_failed(Text)
 
 // Returns the exit code.
 fn run(options: Options) -> u8 fails Failure | TooManySignatures {
-  image = io.read(options.image.path()) catch e { fail Failure.bad_input(e.unquoted()) }
-  layout = container.parse(image) catch e { fail Failure.bad_input("{options.image.text()}: {e}") }
-  source = io.read(options.script.path()) catch e { fail Failure.bad_input(e.unquoted()) }
-  patches = script.parse(source) catch e { fail Failure.bad_input("{options.script.text()}: {e}") }
-
+  Inputs { image, layout, patches } = read_inputs(options)
   match options.kind() {
     :check => check_script(image, layout, patches)
     :in_place(direction, backup) => {
       changed = change_image(direction, image, layout, patches)
       save_in_place(options, direction, backup, image, changed)
       report_success(report.done(direction, patches, direction.backed_up, backup.text()))
+      0
     }
     :to_output(direction, output) => {
       changed = change_image(direction, image, layout, patches)
       save_to_output(options, output, changed)
       report_success(report.done(direction, patches, "the result", output.text()))
+      0
     }
   }
+}
+
+fn read_inputs(options: Options) -> Inputs fails Failure {
+  image = io.read(options.image.path()) catch e { fail Failure.bad_input(e.unquoted()) }
+  layout = container.parse(image) catch e { fail Failure.bad_input("{options.image.text()}: {e}") }
+  source = io.read(options.script.path()) catch e { fail Failure.bad_input(e.unquoted()) }
+  patches = script.parse(source) catch e { fail Failure.bad_input("{options.script.text()}: {e}") }
+  Inputs { image, layout, patches }
 }
 
 // Reports each patch's state, and returns the verdict's exit code.
@@ -243,10 +159,7 @@ fn print_report(text: Str) fails Failure {
 }
 
 // This goes to standard error, so that losing it can't make a finished job look like a failure.
-fn report_success(message: Str) -> u8 {
-  io.print_error("sigpatch: {message}")
-  0
-}
+fn report_success(message: Str) { io.print_error("sigpatch: {message}") }
 
 // Prints the message on standard error, with any control characters escaped, and returns the code.
 fn report_error(exit_code: u8, message: Str) -> u8 {
@@ -299,4 +212,101 @@ fn main() -> u8 {
         report_error(2, "{options.script.text()}: the signatures are too large to search for")
     }
   }
+}
+
+// What holds of every run, and the terms that these claims and main's use.
+
+// Files are only written by `back_up_and_replace` and `save_output`.
+claim never uses files except [files.read, saving.back_up_and_replace, saving.save_output]
+
+// `back_up_and_replace` is given the files that the command line names, and never by a check. The
+// script is by then known to apply to what the image held, or with --undo, to be undone.
+claim before saving.back_up_and_replace(image_path, script_path, backup_path, original, changed) {
+  any cli.read<Options>(_, _, _, _, _) returned options {
+    not options.check
+      and options.output is none
+      and image_path == options.image.path()
+      and script_path == options.script.path()
+      and options.backup is some(backup)
+      and backup_path == backup.path()
+      and is_result(options, changed, original)
+  }
+}
+
+// `save_output` is given the files that the command line names, and the same result that
+// `back_up_and_replace` would be.
+claim before saving.save_output(image_path, script_path, output_path, changed) {
+  any cli.read<Options>(_, _, _, _, _) returned options {
+    not options.check
+      and options.backup is none
+      and image_path == options.image.path()
+      and script_path == options.script.path()
+      and options.output is some(output)
+      and output_path == output.path()
+      and any container.parse(original) returned _ { is_result(options, changed, original) }
+  }
+}
+
+spec fn was_read(file: cli.File, contents: [u8]) -> Bool {
+  any io.read(path, _) returned bytes { path == file.path() and bytes == contents }
+}
+
+// The inputs are what the two files held. A script with a zero byte never counts, so it's never
+// applied, undone or given a verdict.
+spec fn were_read_and_parsed(options: Options, inputs: Inputs) -> Bool {
+  was_read(options.image, inputs.image)
+    and (any container.parse(image) returned _ { image == inputs.image })
+    and any script.parse(source) returned patches {
+      was_read(options.script, source) and not source.has(0) and patches == inputs.patches
+    }
+}
+
+spec fn is_result(options: Options, changed: [u8], original: [u8]) -> Bool {
+  any read_inputs returned inputs {
+    were_read_and_parsed(options, inputs)
+      and original == inputs.image
+      and is_as_asked(options, changed, original, inputs.patches)
+  }
+}
+
+spec fn is_as_asked(options: Options, changed: [u8], image: [u8], patches: [Patch]) -> Bool {
+  header_size = container.header_size_of(image)
+  if options.undo {
+    undo.can_be_undone(image, header_size, patches)
+      and undo.is_undone(changed, image, header_size, patches)
+  } else {
+    patcher.applies_cleanly(image, header_size, patches)
+      and patcher.is_patched(changed, image, patches)
+  }
+}
+
+// The script can't do what was asked. For a check, it can be neither applied nor undone.
+spec fn is_script_unfit(options: Options) -> Bool {
+  any read_inputs returned inputs {
+    header_size = container.header_size_of(inputs.image)
+    can_apply = patcher.applies_cleanly(inputs.image, header_size, inputs.patches)
+    can_undo = undo.can_be_undone(inputs.image, header_size, inputs.patches)
+    were_read_and_parsed(options, inputs)
+      and (options.undo or not can_apply)
+      and if options.undo or options.check { not can_undo }
+  }
+}
+
+// A check was asked for and printed, and this is the right verdict on its two files.
+spec fn was_checked(verdict: status.Verdict) -> Bool {
+  io.write_stdout returned _ and any cli.read<Options> returned options {
+    options.check and any read_inputs returned inputs {
+      header_size = container.header_size_of(inputs.image)
+      were_read_and_parsed(options, inputs)
+        and verdict == status.verdict_on(inputs.image, header_size, inputs.patches)
+    }
+  }
+}
+
+spec fn is_input_bad(options: Options) -> Bool {
+  (any io.read(path, _) failed _ {
+    path == options.image.path() or path == options.script.path()
+  })
+    or (any container.parse(image) failed _ { was_read(options.image, image) })
+    or any script.parse(source) failed _ { was_read(options.script, source) }
 }
