@@ -21,13 +21,12 @@ def patch(name, signature, offset, expected, replacement):
     )
 
 
-def run(image, patches, backup):
+def write_inputs(image, patches):
     Path("image").write_bytes(image)
     Path("script").write_text("".join(patches))
-    return run_again("--backup", backup)
 
 
-def run_again(*options):
+def run(*options):
     command = [os.environ["PROGRAM"], "image", "script", *options]
     return subprocess.run(command, capture_output=True, text=True, timeout=120)
 
@@ -45,27 +44,28 @@ def many_patches_in_the_most_sections():
         signature = original[anchor : anchor + 12]
         patches.append(patch(anchor, signature, start - anchor, original[start : start + 8], new))
 
-    outcome = run(original, patches, "backup")
+    write_inputs(original, patches)
+    outcome = run("--backup", "backup")
     assert outcome.returncode == 0, outcome.stderr[:500]
     assert [int(line.split()[4], 16) for line in outcome.stdout.splitlines()] == anchors
     assert Path("image").read_bytes() == wanted
     assert Path("backup").read_bytes() == original
 
-    outcome = run_again("--check")
+    outcome = run("--check")
     assert outcome.returncode == 4, outcome.stdout[-500:]
     assert outcome.stdout.count(": applied at ") == len(patches)
 
-    outcome = run_again("--undo", "--output", "output")
+    outcome = run("--undo", "--output", "output")
     assert outcome.returncode == 0, outcome.stderr[:500]
     assert Path("output").read_bytes() == original
     assert Path("image").read_bytes() == wanted
 
-    outcome = run_again("--undo", "--backup", "patched")
+    outcome = run("--undo", "--backup", "patched")
     assert outcome.returncode == 0, outcome.stderr[:500]
     assert Path("image").read_bytes() == original
     assert Path("patched").read_bytes() == wanted
 
-    outcome = run_again("--output", "output")
+    outcome = run("--output", "output")
     assert outcome.returncode == 0, outcome.stderr[:500]
     assert Path("output").read_bytes() == wanted
     assert Path("image").read_bytes() == original
@@ -78,7 +78,8 @@ def signatures_that_match_all_through_erased_flash():
     lengths = [1 + i % 16 for i in range(1000)] + [20_000]
     patches = [patch(i, b"\xff" * n, 0, b"\xff", b"\0") for i, n in enumerate(lengths)]
 
-    outcome = run(original, patches, "unwanted")
+    write_inputs(original, patches)
+    outcome = run("--backup", "unwanted")
     assert outcome.returncode == 1, outcome.stderr[:500]
     counts = [int(line.split()[3]) for line in outcome.stdout.splitlines()]
     assert counts == [size - n + 1 for n in lengths]
@@ -90,7 +91,8 @@ def a_signature_too_large_to_search_for():
     contents = random.Random(2).randbytes(5 * MEGABYTE)
     original = header([len(contents)]) + contents
 
-    outcome = run(original, [patch("p", contents, 0, contents[:1], b"\0")], "unwanted")
+    write_inputs(original, [patch("p", contents, 0, contents[:1], b"\0")])
+    outcome = run("--backup", "unwanted")
     assert outcome.returncode == 2, outcome.stderr[:500]
     assert outcome.stderr == "sigpatch: script: the signatures are too large to search for\n"
     assert Path("image").read_bytes() == original
@@ -104,17 +106,18 @@ def a_signature_that_is_only_too_large_once_patched():
     original = header([len(contents)]) + contents
     patched = header([len(contents)]) + replacement
 
-    outcome = run(original, [patch("p", contents, 0, contents, replacement)], "unpatched")
+    write_inputs(original, [patch("p", contents, 0, contents, replacement)])
+    outcome = run("--backup", "unpatched")
     assert outcome.returncode == 0, outcome.stderr[:500]
-    outcome = run_again("--backup", "unwanted")
+    outcome = run("--backup", "unwanted")
     assert outcome.returncode == 1 and "already" not in outcome.stderr, outcome.stderr[:500]
-    assert run_again("--undo", "--backup", "unwanted").returncode == 2
-    assert run_again("--check").returncode == 2
+    assert run("--undo", "--backup", "unwanted").returncode == 2
+    assert run("--check").returncode == 2
     assert Path("image").read_bytes() == patched
     assert not Path("unwanted").exists()
 
     Path("image").write_bytes(original)
-    assert run_again("--check").returncode == 0
+    assert run("--check").returncode == 0
 
 
 def a_backup_name_that_a_huge_file_has():
@@ -123,7 +126,8 @@ def a_backup_name_that_a_huge_file_has():
     with open("disk", "wb") as disk:
         disk.truncate(size)
 
-    outcome = run(original, [patch("p", b"abc", 0, b"a", b"A")], "disk")
+    write_inputs(original, [patch("p", b"abc", 0, b"a", b"A")])
+    outcome = run("--backup", "disk")
     size_after = Path("disk").stat().st_size
     Path("disk").unlink()
     assert outcome.returncode == 2, outcome.stderr[:500]
@@ -135,9 +139,10 @@ def an_output_that_replaces_a_huge_file():
     with open("disk", "wb") as disk:
         disk.truncate(1 << 40)
 
-    outcome = run(header([3]) + b"abc", [patch("p", b"abc", 0, b"a", b"A")], "small")
+    write_inputs(header([3]) + b"abc", [patch("p", b"abc", 0, b"a", b"A")])
+    outcome = run("--backup", "small")
     assert outcome.returncode == 0, outcome.stderr[:500]
-    outcome = run_again("--undo", "--output", "disk")
+    outcome = run("--undo", "--output", "disk")
     with open("disk", "rb") as disk:
         contents = disk.read(MEGABYTE)
     Path("disk").unlink()
